@@ -49,7 +49,7 @@ fn shift(opening: Rule, edit rng: Rng) -> List<Call> {
 // Shuffles the rules until none follows itself, which takes about fifty tries.
 fn switches(opening: Rule, edit rng: Rng) -> List<Rule> {
   var rules = Rule.all.flat_map(rule => List.filled(calls_per_shift, rule))
-  while has_repeat([opening] + rules) { rng.shuffle(edit rules) }
+  while rules[0] == opening or has_repeat(rules) { rng.shuffle(edit rules) }
   rules
 }
 

@@ -60,6 +60,10 @@ pub fn Trial.wording(self) -> Wording {
   if @accepts(urged) { :helpful } else { :misleading }
 }
 
+pub fn Trial.is_kind(self, rule: Rule, wording: Wording) -> Bool {
+  @rule == rule and @wording() == wording
+}
+
 // The same sign with another word, which names `tray` in the terms of the rule.
 pub fn Trial.urging(self, tray: Side) -> Trial {
   claim result.rule == @rule

@@ -1,0 +1,40 @@
+// The signs that are dealt under one rule, with one wording, after one transition.
+fn group(trials: [Trial], rule: Rule, wording: Wording, is_switch: Bool) -> List<Sign> {
+  var signs = List<Sign>()
+  for at, trial in trials {
+    if at % shift_size == 0 or not trial.is_kind(rule, wording) { continue }
+    if (trials[at - 1].rule != rule) == is_switch { signs.push(trial.sign) }
+  }
+
+  signs
+}
+
+fn looks(signs: [Sign]) -> List<Text> {
+  signs.map(sign => "{sign.ink.name} {sign.position.name} {sign.arrow.name}").sorted()
+}
+
+test "all eighteen groups have the same four signs, two for each tray" (seed: Int) {
+  trials = deal(seed)
+  first = looks(group(trials, :ink, :helpful, false))
+  for rule in Rule.all {
+    for wording in Wording.all {
+      for is_switch in [false, true] {
+        signs = group(trials, rule, wording, is_switch)
+        expect signs.size == 4 and looks(signs) == first
+        expect signs.count(sign => Trial { rule, sign }.accepts(:left)) == 2
+      }
+    }
+  }
+}
+
+test "a word that means something speaks of the property that is being sorted" (seed: Int) {
+  for trial in deal(seed).filter(trial => trial.wording() != :meaningless) {
+    expect (trial.sign.word is :red | :blue) == (trial.rule == :ink)
+  }
+}
+
+test "each shift opens with a meaningless sign" (seed: Int) {
+  expect deal(seed).chunks(shift_size).all(shift => shift[0].wording() == :meaningless)
+}
+
+expect deal(1) != deal(2)
