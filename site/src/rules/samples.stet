@@ -1,0 +1,65 @@
+// The statistics. Answers are put in groups of like with like, and every group has the same weight.
+// A plain average wouldn't do: mistakes thin out the hardest groups, so one delay would leak into
+// the other.
+import ./filings { Filing }
+import ./rota { Transition }
+import ./signs { Rule, Wording }
+
+pub data Group { rule: Rule, wording: Wording, transition: Transition }
+
+// The times of one group's answers, in milliseconds.
+pub data Sample { group: Group, times: List<F64> }
+
+pub const groups: List<Group> = Rule.all.flat_map(rule => {
+  Wording.all.flat_map(wording => [
+    Group { rule, wording, transition: :same_rule },
+    Group { rule, wording, transition: :new_rule },
+  ])
+})
+
+pub fn Group.has(self, filing: Filing) -> Bool {
+  filing.trial.is_kind(@rule, @wording) and filing.transition == @transition
+}
+
+pub fn gather(filings: [Filing]) -> List<Sample> {
+  groups.map(group => {
+    Sample {
+      group,
+      times: filings.filter(filing => group.has(filing)).map(filing => F64(filing.ms)),
+    }
+  })
+}
+
+// The average of the chosen groups' own averages.
+pub fn average_ms(samples: [Sample], is_chosen: fn(Group) -> Bool) -> Int {
+  whole(mean(samples.filter(sample => is_chosen(sample.group)).map(sample => mean(sample.times))))
+}
+
+// Twice the standard error of the difference between two halves of the compared groups. Chance
+// alone moves that difference further in about one session out of twenty.
+pub fn margin_ms(samples: [Sample], is_compared: fn(Group) -> Bool) -> Int {
+  compared = samples.filter(sample => is_compared(sample.group))
+  weight = 2.0 / F64(compared.size)
+  scarcity = compared.sum(sample => 1.0 / F64(sample.times.size))
+  whole(2.0 * weight * (pooled_variance(samples) * scarcity).sqrt())
+}
+
+// How much the times vary inside their groups, which neither reading nor switching explains.
+fn pooled_variance(samples: [Sample]) -> F64 {
+  squares = samples.sum(sample => {
+    center = mean(sample.times)
+    sample.times.sum(time => (time - center) * (time - center))
+  })
+
+  squares / F64(samples.sum(sample => sample.times.size - 1))
+}
+
+pub fn mean(numbers: [F64]) -> F64 {
+  require not numbers.is_empty()
+
+  numbers.sum() / F64(numbers.size)
+}
+
+pub fn whole(ms: F64) -> Int {
+  ms.round().to_int() else panic("valid times are a few seconds at most")
+}

@@ -1,0 +1,110 @@
+// What a session's answers say about the inspector, if they say enough.
+import ./filings { Filing }
+import ./samples { Group, Sample, average_ms, groups, margin_ms }
+import ./signs { Rule }
+
+// Three quarters of the 72 timed signs. Someone who never changes their rule gets just 48 right.
+pub const fewest_valid = 54
+
+pub data Delay { ms: Int, margin_ms: Int }
+
+pub data RuleDelays { rule: Rule, average_ms: Int, reading_ms: Int, switching_ms: Int }
+
+pub data Verdict {
+  helpful_ms: Int,
+  meaningless_ms: Int,
+  misleading_ms: Int,
+  same_rule_ms: Int,
+  new_rule_ms: Int,
+  reading: Delay,
+  switching: Delay,
+  by_rule: List<RuleDelays>,
+}
+
+pub type Outcome = verdict(Verdict) | too_few(valid: Int) | none_in(Group)
+
+pub fn assess(filings: [Filing]) -> Outcome {
+  spec has_enough = filings.count(filing => filing.is_valid()) >= 54
+  claim (result is :verdict(_)) == (has_enough and covers_every_group(valid_among(filings)))
+
+  assess_valid(valid_among(filings))
+}
+
+pub fn valid_among(filings: [Filing]) -> List<Filing> {
+  claim result.size == filings.count(filing => filing.is_valid())
+  claim every filing in result { filing.tray == filing.trial.answer() }
+
+  filings.filter(filing => filing.is_valid())
+}
+
+spec fn covers_every_group(valid: [Filing]) -> Bool {
+  groups.all(group => valid.any(filing => group.has(filing)))
+}
+
+// However long it took, and wherever it came, a wrong answer has no part in the outcome.
+pub proof fn wrong_answers_are_excluded(filings: [Filing]) {
+  spec right = filings.filter(filing => filing.tray == filing.trial.answer())
+  claim if assess(filings) returns outcome {
+    if assess(right) returns without_wrong { outcome == without_wrong }
+  }
+
+  valid_answers_are_right(filings)
+  prove identical(valid_among(filings), valid_among(right))
+}
+
+proof fn valid_answers_are_right(filings: [Filing]) {
+  spec right = filings.filter(filing => filing.tray == filing.trial.answer())
+  claim identical(
+    filings.filter(filing => filing.is_valid()),
+    right.filter(filing => filing.is_valid()),
+  )
+
+  if filings.size > 0 { valid_answers_are_right(filings[..filings.size - 1]) }
+}
+
+fn assess_valid(valid: [Filing]) -> Outcome {
+  claim (result is :verdict(_)) == (valid.size >= 54 and covers_every_group(valid))
+
+  if valid.size < fewest_valid { return :too_few(valid.size) }
+  if groups.first_where(group => not valid.any(filing => group.has(filing))) is some(empty) {
+    return :none_in(empty)
+  }
+
+  :verdict(measure(samples.gather(valid)))
+}
+
+fn measure(all: [Sample]) -> Verdict {
+  Verdict {
+    helpful_ms: average_ms(all, group => group.wording == :helpful),
+    meaningless_ms: average_ms(all, group => group.wording == :meaningless),
+    misleading_ms: average_ms(all, group => group.wording == :misleading),
+    same_rule_ms: average_ms(all, group => group.transition == :same_rule),
+    new_rule_ms: average_ms(all, group => group.transition == :new_rule),
+    reading: Delay {
+      ms: reading_ms(all),
+      margin_ms: margin_ms(all, group => group.wording != :meaningless),
+    },
+    switching: Delay { ms: switching_ms(all), margin_ms: margin_ms(all, _ => true) },
+    by_rule: Rule.all.map(rule => measure_rule(all, rule)),
+  }
+}
+
+fn measure_rule(all: [Sample], rule: Rule) -> RuleDelays {
+  own = all.filter(sample => sample.group.rule == rule)
+  RuleDelays {
+    rule,
+    average_ms: average_ms(own, _ => true),
+    reading_ms: reading_ms(own),
+    switching_ms: switching_ms(own),
+  }
+}
+
+fn reading_ms(compared: [Sample]) -> Int {
+  average_ms(compared, group => group.wording == :misleading)
+    - average_ms(compared, group => group.wording == :helpful)
+}
+
+fn switching_ms(compared: [Sample]) -> Int {
+  average_ms(compared, group => group.transition == :new_rule)
+    - average_ms(compared, group => group.transition == :same_rule)
+}

@@ -1,0 +1,97 @@
+import random
+import ./inspectors { misfile, steady_filings }
+
+fn verdict_of(filings: [Filing]) -> Verdict {
+  :verdict(verdict) = assess(filings) else panic("there's no verdict")
+  verdict
+}
+
+const steady = Verdict {
+  helpful_ms: 565,
+  meaningless_ms: 585,
+  misleading_ms: 645,
+  same_rule_ms: 533,
+  new_rule_ms: 663,
+  reading: Delay { ms: 80, margin_ms: 0 },
+  switching: Delay { ms: 130, margin_ms: 0 },
+  by_rule: [
+    RuleDelays { rule: :ink, average_ms: 698, reading_ms: 80, switching_ms: 130 },
+    RuleDelays { rule: :position, average_ms: 498, reading_ms: 80, switching_ms: 130 },
+    RuleDelays { rule: :arrow, average_ms: 598, reading_ms: 80, switching_ms: 130 },
+  ],
+}
+
+// Gets three of the four answers wrong in each of six groups, which leaves exactly 54 valid.
+fn with_lopsided_mistakes(seed: Int) -> List<Filing> {
+  var filings = steady_filings(seed), rng = random.new(seed)
+  for group in rng.sample(groups, 6) {
+    first = filings.find_where(filing => group.has(filing)) else panic("no group is empty")
+    for edit filing in filings[first + 1..] {
+      if not group.has(filing) { continue }
+      misfile(edit filing)
+      filing.ms = rng.below(5000)
+    }
+  }
+
+  filings
+}
+
+test "the two delays are told apart exactly, however the mistakes fall" (seed: Int) {
+  expect verdict_of(steady_filings(seed)) == steady
+  expect verdict_of(with_lopsided_mistakes(seed)) == steady
+}
+
+test "54 valid answers are enough, and 53 are too few" {
+  ms = each(149, 150, 4000, 4001)
+  var filings = with_lopsided_mistakes(1)
+  at = filings.find_where(filing => filing.is_valid()) else panic("54 are valid")
+  filings[at].ms = ms
+  if ms is 150 | 4000 {
+    expect assess(filings) is :verdict(_)
+  } else {
+    expect assess(filings) == :too_few(53)
+  }
+}
+
+test "there's no verdict if a whole group was answered wrongly" {
+  hardest = Group { rule: :ink, wording: :misleading, transition: :new_rule }
+  var filings = steady_filings(1)
+  for edit filing in filings {
+    if hardest.has(filing) { misfile(edit filing) }
+  }
+
+  expect assess(filings) == :none_in(hardest)
+}
+
+test "the margins match a sum done by hand" {
+  var filings = steady_filings(1)
+  for group in groups {
+    var offset = 90
+    for edit filing in filings {
+      if not group.has(filing) { continue }
+      filing.ms += offset
+      offset = -offset
+    }
+  }
+
+  // The variance is 4 × 90² / 3 = 10800. Reading compares 24 answers with 24, so its margin is
+  // 2 × √(10800 / 12). Switching compares 36 with 36, for 2 × √(10800 / 18).
+  expect verdict_of(filings).reading == Delay { ms: 80, margin_ms: 60 }
+  expect verdict_of(filings).switching == Delay { ms: 130, margin_ms: 49 }
+}
+
+test "the true delay is inside the margin in about nineteen sessions of twenty" {
+  exact = with_lopsided_mistakes(1)
+  var rng = random.new(1), reading_hits = 0, switching_hits = 0
+  for _ in 0..400 {
+    var noisy = copy exact
+    for edit filing in noisy { filing.ms += rng.below(400) }
+    verdict = verdict_of(noisy)
+    if (verdict.reading.ms - 80).abs() <= verdict.reading.margin_ms { reading_hits += 1 }
+    if (verdict.switching.ms - 130).abs() <= verdict.switching.margin_ms { switching_hits += 1 }
+  }
+
+  expect 368 <= reading_hits <= 392 and 368 <= switching_hits <= 392
+}
+
+expect assess([]) == :too_few(0)
