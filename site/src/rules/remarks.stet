@@ -1,4 +1,5 @@
 // The words in which the Ministry describes a sign.
+import ./filings { Filing }
 import ./signs { Rule, Side, Sign, Trial }
 
 pub table tray_label(rule: Rule, tray: Side) -> Str {
@@ -22,4 +23,25 @@ pub fn explain(trial: Trial) -> Text {
   }
 
   "{reason}, so it goes {trial.answer().name}."
+}
+
+// What the supervisor says about an answer.
+pub fn remark_on(filing: Filing, streak: Int) -> Text {
+  if filing.is_right() { return praise(streak) }
+  complaint = if filing.trial.wording() == :misleading { "You read it!" } else { "Wrong tray." }
+  "{complaint} {explain(filing.trial)}"
+}
+
+table praise(streak: Int) -> Str {
+  10   => "Ten in a row. Adequate."
+  20   => "Twenty. Hm."
+  40   => "Forty. People will talk."
+  60   => "Sixty. Can you read at all?"
+  else => "Filed."
+}
+
+pub table before_shift(shift: Int) -> Str {
+  1    => "Be quick, but be right. I shall change the rule whenever I like."
+  2    => "That was your tea break. I trust you didn’t read the cup."
+  else => "One more shift, and I shall warm up the rubber stamp."
 }

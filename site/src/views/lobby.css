@@ -49,3 +49,4 @@ h1 span { display: block }
 .sample { padding: 0.8rem 1rem 1rem; background: #e6eadb }
 .specimens p { padding: 0.7rem 0.75rem; font-size: 0.92rem; text-align: center }
 .specimens b { display: block }
+.small-print { margin-top: -0.75rem; color: var(--faded); font-size: 0.9rem; text-align: center }

@@ -1,4 +1,5 @@
 // The first screen, which explains the job.
+import ../office
 import ../rules/remarks
 import ../rules/signs { Sign, Trial }
 import ./placard { Placard }
@@ -28,6 +29,12 @@ pub view Lobby() {
     <ul class="specimens" aria-label="The three rules">
       for trial in specimens key trial.rule { <Specimen trial={trial}/> }
     </ul>
+    <div class="actions">
+      <button class="primary" on.click={office.begin_inspection()}>"Begin inspection"</button>
+    </div>
+    <p class="small-print">
+      "An inspection is 75 signs in three shifts. It takes two keys and about two minutes."
+    </p>
   </div>
 }
 

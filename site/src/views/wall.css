@@ -39,3 +39,12 @@
 .enamel { fill: var(--enamel) }
 .border { fill: none; stroke: currentColor; stroke-width: 3 }
 text { font: 700 66px var(--font-sign); text-anchor: middle }
+
+.to-left, .to-right { --across: 0; animation: drop 0.3s 0.14s ease-in forwards }
+.place-right .to-left { --across: -130% }
+.place-left .to-right { --across: 130% }
+
+@keyframes drop {
+  80% { opacity: 1 }
+  to { translate: var(--across) 34dvh; scale: 0.7 0.25; opacity: 0 }
+}

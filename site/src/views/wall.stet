@@ -2,13 +2,15 @@
 import ../rules/remarks
 import ../rules/signs { Side, Sign }
 
-// The children are drawn on top of the sign.
-pub view Wall(sign: Sign?, children: view() = view() {}) {
+// The children are drawn on top of the sign. With `bound_for`, it drops into that tray.
+pub view Wall(sign: Sign?, bound_for: Side? = none, children: view() = view() {}) {
   <div class="wall">
     for side in Side.all {
       <div class="place place-{side.name}">
         if sign is some(hung) and hung.position == side {
-          <div class="hung"><Plate sign={hung}/>children()</div>
+          <div class="hung" class.to-left={bound_for == :left} class.to-right={bound_for == :right}>
+            <Plate sign={hung}/>children()
+          </div>
         }
       </div>
     }

@@ -1,0 +1,105 @@
+import test_tabs { css, wait }
+import ./player { next_sign, seated, text_of }
+
+with test_tabs
+
+test "a right answer is filed, and a wrong one is explained" {
+  tab = seated()
+  tab.press(next_sign(tab).answer)
+  expect text_of(tab, ".stamp") == "Filed" and text_of(tab, ".tally") == "1 / 75"
+
+  seen = next_sign(tab)
+  tab.press(seen.wrong_answer())
+  expect text_of(tab, ".stamp") == "Misfiled"
+  expect text_of(tab, ".remark").ends_with("so it goes {seen.answer}.")
+  expect tab.count(css(".punches .filed")) == 1 and tab.count(css(".punches .misfiled")) == 1
+}
+
+test "the letters and the trays answer as the arrow keys do" {
+  way = each("letter", "click", "enter")
+  tab = seated()
+  for count in 1..=6 {
+    side = next_sign(tab).answer
+    match way {
+      "letter" => tab.press(if side == "left" { "f" } else { "j" })
+      "click" => tab.click(css(".tray-{side}"))
+      else => tab.press_in(css(".tray-{side}"), "enter")
+    }
+
+    expect text_of(tab, ".stamp") == "Filed" and text_of(tab, ".tally") == "{count} / 75"
+  }
+}
+
+test "a key does nothing if it's early, pressed twice or held down" {
+  tab = seated()
+  tab.press("left")
+  expect text_of(tab, ".tally") == "0 / 75"
+  _ = next_sign(tab)
+  tab.key_down("left")
+  tab.press("right")
+  _ = next_sign(tab)
+  tab.key_repeat("left")
+  expect text_of(tab, ".tally") == "1 / 75"
+}
+
+test "a tray that's held down doesn't answer the next sign when it's let go" {
+  tab = seated()
+  _ = next_sign(tab)
+  tab.hover(css(".tray-left"))
+  tab.pointer_down()
+  _ = next_sign(tab)
+  tab.pointer_up()
+  expect text_of(tab, ".tally") == "1 / 75"
+}
+
+test "a pause takes the sign down until the inspector is ready" {
+  way = each("key", "button", "other tab")
+  tab = seated()
+  before = next_sign(tab)
+  match way {
+    "key" => tab.press("escape")
+    "button" => tab.click("Pause")
+    else => {
+      tab.hide()
+      tab.show()
+    }
+  }
+
+  wait(1m)
+  tab.press("left")
+  expect tab.is_visible("Paused") and tab.count(css(".plate")) == 0
+  tab.press("space")
+  expect next_sign(tab) == before and text_of(tab, ".tally") == "0 / 75"
+}
+
+test "the trays follow the rule, and a shift ends in a break that counts the right answers" {
+  tab = seated()
+  for count in 1..=25 {
+    seen = next_sign(tab)
+    expect text_of(tab, ".tray .label") == match seen.rule {
+      "Ink" => "Red ink | Blue ink"
+      "Position" => "Hangs left | Hangs right"
+      else => "Points left | Points right"
+    }
+
+    tab.press(if count % 10 == 0 { seen.wrong_answer() } else { seen.answer })
+  }
+
+  wait(1m)
+  expect tab.is_visible("You filed 23 of that shift’s 25 signs correctly.")
+  expect tab.is_visible("Shift 2 of 3") and tab.is_focused("Ready")
+}
+
+test "leaving asks first, and the next inspection starts afresh" {
+  tab = seated()
+  tab.press(next_sign(tab).answer)
+  tab.press("escape")
+  tab.click("Leave")
+  expect tab.is_visible("Your 1 answer will be shredded.")
+  tab.click("Stay")
+  expect text_of(tab, ".tally") == "1 / 75"
+  tab.click("Leave")
+  tab.click("Shred and leave")
+  tab.click("Begin inspection")
+  expect text_of(tab, ".tally") == "0 / 75"
+}

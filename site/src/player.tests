@@ -1,0 +1,44 @@
+// Plays at the desk as a person does, from what's drawn and without any of the page's own rules.
+import test_tabs { BrowserTab, css, open_tab, wait }
+
+pub data Seen { rule: Text, word: Text, answer: Text }
+
+pub fn seated() -> BrowserTab {
+  tab = open_tab("/")
+  tab.click("Begin inspection")
+  tab.press("space")
+  tab
+}
+
+pub fn text_of(tab: BrowserTab, selector: Str) -> Text { tab.texts(css(selector)).join(" | ") }
+
+fn has(tab: BrowserTab, selector: Str) -> Bool { tab.count(css(selector)) > 0 }
+
+// Waits for a sign that hasn't been stamped, and works out where it belongs.
+pub fn next_sign(tab: BrowserTab) -> Seen {
+  expect test_tabs.becomes_true(5s, () => has(tab, ".desk .plate") and not has(tab, ".stamp"))
+  rule = text_of(tab, ".rule .placard")
+  goes_left = match rule {
+    "Ink" => has(tab, ".plate.ink-red")
+    "Position" => has(tab, ".place:first-child .plate")
+
+    // An arrow is drawn from its tip.
+    else => (tab.attribute(css(".plate .arrow"), "d") else "").starts_with("M78 ")
+  }
+
+  Seen { rule, word: text_of(tab, ".plate text"), answer: if goes_left { "left" } else { "right" } }
+}
+
+pub fn Seen.wrong_answer(self) -> Text {
+  if @answer == "left" { "right" } else { "left" }
+}
+
+pub fn Seen.wording(self) -> Text {
+  urged = match @word {
+    "RED" | "LEFT" => "left"
+    "BLUE" | "RIGHT" => "right"
+    else => return "meaningless"
+  }
+
+  if urged == @answer { "helpful" } else { "misleading" }
+}

@@ -1,0 +1,106 @@
+.desk {
+  --sign-width: min(44vw, 20rem, 39dvh);
+  --room-width: min(100% - 1rem, var(--sign-width) * 2.4);
+  --supervisor-size: min(7.5rem, 15dvh, 22vw);
+  display: grid;
+  grid-template: auto 1fr auto 2fr auto / minmax(0, 1fr);
+  justify-items: center;
+  min-height: 100dvh;
+  overflow: hidden;
+  user-select: none;
+}
+
+header {
+  display: flex;
+  align-items: center;
+  gap: min(1rem, 2.5vw);
+  width: 100%;
+  padding: 0.45rem 1rem;
+  color: var(--paper);
+  background: var(--green);
+  white-space: nowrap;
+}
+
+h1 { font-family: var(--font-sans) }
+.tally { min-width: 3.4em; font-variant-numeric: tabular-nums; text-align: right }
+.punches { display: flex; flex: 1; align-items: center; gap: 0.25vw }
+.punches i { flex: 1; height: 0.8rem; border-radius: 1px; background: #ffffff22 }
+.punches .filed { background: var(--brass) }
+.punches .misfiled { height: 0.2rem; background: var(--paper) }
+
+.orders { display: flex; align-items: center; align-self: end; gap: 1rem; padding-top: 1.5dvh }
+
+.rule {
+  width: 8.4em;
+  border: 4px solid var(--paper);
+  border-radius: 6px;
+  background: var(--paper);
+  box-shadow: var(--shadow);
+  font-size: min(2.4rem, 7vw, 5.2dvh);
+  text-align: center;
+}
+
+.rule .eyebrow { display: block; padding-bottom: 2px }
+.flap { transform-origin: top; animation: flap 0.16s ease-out }
+
+@keyframes flap {
+  from { transform: perspective(30rem) rotateX(-80deg) }
+}
+
+/* Its height is fixed, so that a remark never moves the wall. */
+.remark {
+  display: grid;
+  align-content: center;
+  height: min(4.2rem, 10dvh);
+  padding-inline: 1rem;
+  font: italic clamp(1rem, min(4vw, 3dvh), 1.3rem) / 1.2 var(--font-heading);
+  text-align: center;
+}
+
+.room { position: relative; align-self: start; width: var(--room-width); margin-bottom: 2dvh }
+
+.stamp {
+  position: absolute;
+  top: 6%;
+  right: -2%;
+  padding: 0 0.4em;
+  border: 0.16em double;
+  border-radius: 0.2em;
+  color: #1c6b42;
+  background: var(--paper);
+  font: 700 calc(var(--sign-width) / 11) / 1.4 var(--font-typed);
+  text-transform: uppercase;
+  rotate: 8deg;
+  animation: thump 0.09s ease-in;
+}
+
+.stamp.refused { color: var(--brass); background: var(--soot) }
+
+@keyframes thump {
+  from { scale: 2; opacity: 0 }
+}
+
+.interval {
+  position: absolute;
+  z-index: 2;
+  top: 50%;
+  left: 50%;
+  display: grid;
+  gap: min(0.8rem, 1.6dvh);
+  width: min(27rem, 100vw - 1.5rem);
+  padding: min(1.5rem, 3dvh) 1.4rem;
+  background: var(--paper);
+  box-shadow: var(--shadow);
+  font-size: 1rem;
+  text-align: center;
+  translate: -50% -50%;
+}
+
+.interval h2 { font-size: 1.5rem }
+.interval small { color: var(--faded) }
+
+@media (max-width: 36rem) {
+  .punches { gap: 0 }
+  .room { margin-top: 3dvh }
+  .interval { top: -0.5rem; translate: -50% 0 }
+}

@@ -1,0 +1,113 @@
+// The inspector's desk: the rule above, the sign on the wall, and the two trays below.
+import widgets/dialog
+import ../office
+import ../rules/deck { shift_size }
+import ../rules/filings { Filing }
+import ../rules/remarks
+import ../rules/session { Session }
+import ../rules/signs { Side }
+import ./placard { Placard }
+import ./supervisor { Mood, Supervisor }
+import ./trays { Trays }
+import ./wall { Wall }
+
+pub view Desk(sitting: Session) {
+  trial = sitting.trial()
+  is_sign_up = sitting.phase is :showing(_) | :stamping
+
+  <div class="desk">
+    <Progress sitting={sitting}/>
+    <div class="orders">
+      <Supervisor mood={mood_after(sitting.stamped())}/>
+      <div class="rule" aria-live="polite">
+        <span class="eyebrow">"File by"</span>
+        <div class="flap" key={trial.rule}><Placard rule={trial.rule}/></div>
+      </div>
+    </div>
+    <p class="remark" role="status">{remark(sitting)}</p>
+    <div class="room">
+      <Wall
+        sign={if is_sign_up { some(trial.sign) } else { none }}
+        bound_for={tray_earned(sitting.stamped())}
+      >
+        if sitting.stamped() is some(filing) { <Stamp is_right={filing.is_right()}/> }
+      </Wall>
+      if sitting.phase is :resting | :paused { <Interval sitting={sitting}/> }
+    </div>
+    <Trays sitting={sitting}/>
+  </div>
+}
+
+fn mood_after(stamped: Filing?) -> Mood {
+  filing = stamped else return :watchful
+  if filing.is_right() { :pleased } else { :appalled }
+}
+
+// A misfiled sign stays on the wall, so that the inspector can see what went wrong.
+fn tray_earned(stamped: Filing?) -> Side? {
+  filing = try stamped
+  if filing.is_right() { filing.tray } else { none }
+}
+
+fn remark(sitting: Session) -> Text {
+  if sitting.stamped() is some(filing) { return remarks.remark_on(filing, sitting.streak()) }
+  if sitting.phase == :resting { remarks.before_shift(sitting.shift()) } else { "" }
+}
+
+view Progress(sitting: Session) {
+  <header>
+    <h1 class="eyebrow">"Shift {sitting.shift()} of {sitting.shift_count()}"</h1>
+    <div class="punches" aria-hidden="true">
+      for at in 0..sitting.trials.size {
+        is_right = sitting.filings.get(at)?.is_right()
+        <i class.filed={is_right == true} class.misfiled={is_right == false}></i>
+      }
+    </div>
+    <span class="tally">"{sitting.filings.size} / {sitting.trials.size}"</span>
+    <button class="small" disabled={not sitting.is_running()} on.click={office.pause()}>
+      "Pause"
+    </button>
+  </header>
+}
+
+view Stamp(is_right: Bool) {
+  <span class="stamp" class.refused={not is_right}>
+    if is_right { "Filed" } else { "Misfiled" }
+  </span>
+}
+
+view Interval(sitting: Session) {
+  <section class="interval">
+    if sitting.phase == :paused {
+      <h2>"Paused"</h2>
+      <p>"The first sign after a pause is a warm-up, and its time won’t count."</p>
+    } else if sitting.filings.is_empty() {
+      <h2>"Take your seat, Inspector"</h2>
+      <p>"Press ← or F for the left tray, and → or J for the right, or tap them. Esc pauses."</p>
+    } else {
+      latest = sitting.filings[sitting.filings.size - shift_size..]
+      <h2>"Tea break"</h2>
+      <p>
+        "You filed {latest.count(filing => filing.is_right())} of that shift’s {shift_size} signs correctly."
+      </p>
+    }
+    <div class="actions">
+      <button class="primary" autofocus on.click={office.resume()}>"Ready"</button>
+      <button on.click={await resign(sitting.filings.size)}>"Leave"</button>
+    </div>
+    <small class="wide-only">"Press Space when you’re ready."</small>
+  </section>
+}
+
+fn resign(answers: Int) {
+  detail = "Your {answers.with_noun("answer", "answers")} will be shredded."
+  if answers == 0
+      or await dialog.confirm(
+        "Leave your desk?",
+        detail: detail,
+        accept: "Shred and leave",
+        decline: "Stay",
+      ) {
+    office.leave()
+  }
+}
