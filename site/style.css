@@ -53,6 +53,9 @@ h1, h2, h3, p, ul, dl, dd, figure { margin: 0 }
   font-weight: 600;
 }
 
+.actions button:not(.primary) { border: 1px solid #24493b66; background: var(--paper) }
+.actions button:not(.primary):hover { background: white }
+
 .ink-red { color: var(--red) }
 .ink-blue { color: var(--blue) }
 

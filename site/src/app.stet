@@ -3,10 +3,15 @@ import ./keys
 import ./office
 import ./views/desk { Desk }
 import ./views/lobby { Lobby }
+import ./views/report { Report }
 
 view Page() {
   <main class="light" on.keydown={keys.press(event)}>
-    if office.sitting is some(sitting) { <Desk sitting={sitting}/> } else { <Lobby/> }
+    match office.sitting {
+      none => <Lobby/>
+      some(sitting) if sitting.phase == :finished => <Report filings={sitting.filings}/>
+      some(sitting) => <Desk sitting={sitting}/>
+    }
     <dialog.ConfirmDialog/>
   </main>
 }

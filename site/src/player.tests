@@ -42,3 +42,41 @@ pub fn Seen.wording(self) -> Text {
 
   if urged == @answer { "helpful" } else { "misleading" }
 }
+
+// Plays three shifts, and gets the first `mistakes` timed signs wrong, slowly. Ink takes 600 ms,
+// position 400 and arrow 500. A meaningless word adds 20 ms, and a new rule 130.
+pub fn play(tab: BrowserTab, reading_ms: Int = 80, mistakes: Int = 0) -> List<Seen> {
+  var all = List<Seen>()
+  for at in 0..75 {
+    if at is 25 | 50 {
+      wait(2s)
+      tab.press("space")
+    }
+
+    seen = next_sign(tab)
+    is_mistake = 1 <= at <= mistakes
+    switching_ms = if all.last()?.rule == seen.rule { 0 } else { 130 }
+    wait(if is_mistake { 3s } else { (seen.plain_ms(reading_ms) + switching_ms) * 1ms })
+    tab.press(if is_mistake { seen.wrong_answer() } else { seen.answer })
+    all.push(seen)
+  }
+
+  wait(2s)
+  all
+}
+
+fn Seen.plain_ms(self, reading_ms: Int) -> Int {
+  rule_ms = match @rule {
+    "Ink" => 600
+    "Position" => 400
+    else => 500
+  }
+
+  word_ms = match @wording() {
+    "helpful" => 0
+    "meaningless" => 20
+    else => reading_ms
+  }
+
+  rule_ms + word_ms
+}

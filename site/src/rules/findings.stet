@@ -1,0 +1,42 @@
+// The words in which the Ministry gives its verdict, or declines to.
+import ./samples { Group }
+import ./verdicts { Delay, fewest_valid }
+
+pub table Rank | title: Str             | citation: Str {
+  contrarian   | "Certified Contrarian" | "who did best when lied to, and has a future in policy."
+  illiterate   | "Honorary Illiterate"  | "upon whom words had next to no effect. There is no higher honor."
+  glancer      | "Occasional Glancer"   | "who peeked at the words, but thought better of it."
+  habitual     | "Habitual Reader"      | "who was asked nicely not to, and read the signs anyway."
+  incurable    | "Incurable Reader"     | "who must never be left alone with a cereal box."
+}
+
+pub fn rank(reading_ms: Int) -> Rank {
+  if reading_ms <= -20 { return :contrarian }
+  if reading_ms < 20 { return :illiterate }
+  if reading_ms < 60 { return :glancer }
+  if reading_ms < 120 { :habitual } else { :incurable }
+}
+
+pub fn signed_ms(ms: Int) -> Text {
+  if ms < 0 { "−{ms.abs()} ms" } else if ms > 0 { "+{ms} ms" } else { "0 ms" }
+}
+
+pub fn confidence(delay: Delay) -> Text {
+  reading = if delay.ms.abs() > delay.margin_ms {
+    "unlikely to be chance"
+  } else {
+    "so this could be chance"
+  }
+
+  "Give or take {delay.margin_ms} ms, {reading}."
+}
+
+pub fn why_too_few(valid: Int) -> Text {
+  "You gave {valid.with_noun("valid answer", "valid answers")}, and a verdict needs {fewest_valid}."
+}
+
+pub fn why_none_in(group: Group) -> Text {
+  occasion = if group.transition == :new_rule { "had just changed to" } else { "stayed on" }
+  "You gave no valid answer to a {group.wording.name} sign when the rule {occasion} {group.rule.name}, "
+    + "so the comparison wouldn’t be fair."
+}

@@ -1,0 +1,16 @@
+test "each rank starts where it should" {
+  expect [-20, -19, 19, 20].map(rank) == [:contrarian, :illiterate, :illiterate, :glancer]
+  expect [59, 60, 119, 120].map(rank) == [:glancer, :habitual, :habitual, :incurable]
+}
+
+test "a delay has to pass its margin, in either direction, to be more than chance" {
+  expect confidence(Delay { ms: 40, margin_ms: 40 }).ends_with("could be chance.")
+  expect confidence(Delay { ms: each(41, -41), margin_ms: 40 }).ends_with("unlikely to be chance.")
+}
+
+test "a missing group is named in full" {
+  why = why_none_in(Group { rule: :ink, wording: :misleading, transition: :new_rule })
+  expect why.contains("to a misleading sign when the rule had just changed to ink, so")
+}
+
+expect [-5, 0, 5].map(signed_ms) == ["−5 ms", "0 ms", "+5 ms"]

@@ -1,0 +1,75 @@
+// The paper that the Ministry issues: a certificate, or a notice that there won't be one.
+import ../rules/filings { Filing }
+import ../rules/findings
+import ../rules/verdicts { Delay, Outcome, Verdict }
+
+pub view Certificate(filings: List<Filing>, outcome: Outcome) {
+  <article class="certificate">
+    <p class="eyebrow">"Ministry of Signs · Form 27-B"</p>
+    match outcome {
+      :verdict(verdict) => <Award verdict={verdict}/>
+      :too_few(valid) => <Refusal reason={findings.why_too_few(valid)}/>
+      :none_in(group) => <Refusal reason={findings.why_none_in(group)}/>
+    }
+    <footer>
+      <p class="score">
+        <b>"{filings.count(filing => filing.is_right())} of {filings.size}"</b>
+        <span>"filed correctly"</span>
+      </p>
+      <Seal/>
+      <p><i>"H. Pilcrow"</i><span>"Supervisor, unread"</span></p>
+    </footer>
+  </article>
+}
+
+view Award(verdict: Verdict) {
+  var name = ""
+  live rank = findings.rank(verdict.reading.ms)
+
+  <h1 tabindex="-1" autofocus>"Certificate of Involuntary Reading"</h1>
+  <label class="bearer">
+    "This is to certify that Inspector"
+    <input aria-label="Your name" placeholder="Your name here" maxlength="32" value={edit @name}/>
+  </label>
+  <p class="award">"holds the rank of " <strong>{@rank.title}</strong> <i>{@rank.citation}</i></p>
+  <Delays reading={verdict.reading} switching={verdict.switching}/>
+}
+
+pub view Delays(reading: Delay, switching: Delay) {
+  <dl class="delays">
+    <Figure title="Reading delay" meaning="Misleading signs against helpful ones" delay={reading}/>
+    <Figure
+      title="Switching delay"
+      meaning="A new rule against the same rule again"
+      delay={switching}
+    />
+  </dl>
+}
+
+view Figure(title: Str, meaning: Str, delay: Delay) {
+  <div>
+    <dt class="eyebrow">{title}</dt>
+    <dd class="delay">{findings.signed_ms(delay.ms)}</dd>
+    <dd>{meaning}</dd>
+    <dd class="margin">{findings.confidence(delay)}</dd>
+  </div>
+}
+
+view Refusal(reason: Str) {
+  <h1 tabindex="-1" autofocus>"Notice of Insufficient Evidence"</h1>
+  <p class="no-verdict">"No verdict"</p>
+  <p class="reason">{reason}</p>
+  <p><i>"The Ministry does not guess. Watch the rule, keep an even pace, and apply again."</i></p>
+}
+
+view Seal() {
+  <svg class="seal" viewBox="-50 -50 100 100" aria-hidden="true">
+    for degrees in 0..90 by 10 {
+      <rect x="-35" y="-35" width="70" height="70" transform="rotate({degrees})"/>
+    }
+    <circle r="39" stroke-width="1" stroke-dasharray="1 2"/>
+    <circle r="29" stroke-width="4"/>
+    <text y="14">"A"</text>
+    <path d="M-20 -20 L20 20" stroke-width="4"/>
+  </svg>
+}

@@ -1,0 +1,17 @@
+// What comes of a finished inspection.
+import ../office
+import ../rules/filings { Filing }
+import ../rules/verdicts
+import ./certificate { Certificate }
+
+pub view Report(filings: List<Filing>) {
+  live outcome = verdicts.assess(filings)
+
+  <div class="report">
+    <Certificate filings={filings} outcome={@outcome}/>
+    <div class="actions">
+      <button class="primary" on.click={office.begin_inspection()}>"Inspect again"</button>
+      <button on.click={office.leave()}>"Back to the lobby"</button>
+    </div>
+  </div>
+}
