@@ -39,6 +39,18 @@ h1, h2, h3, p, ul, dl, dd, figure { margin: 0 }
   text-transform: uppercase;
 }
 
+.paper {
+  display: grid;
+  grid-template-columns: minmax(0, 1fr);
+  gap: 0.9rem;
+  padding: 1.6rem clamp(1rem, 4vw, 2.2rem);
+  background: var(--paper);
+  box-shadow: var(--shadow);
+}
+
+.paper h2 { font-size: 1.5rem }
+.note { color: var(--faded); font-size: 0.95rem }
+
 .actions {
   display: flex;
   flex-wrap: wrap;

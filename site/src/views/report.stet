@@ -3,6 +3,7 @@ import ../office
 import ../rules/filings { Filing }
 import ../rules/verdicts
 import ./certificate { Certificate }
+import ./evidence { Evidence }
 
 pub view Report(filings: List<Filing>) {
   live outcome = verdicts.assess(filings)
@@ -13,5 +14,6 @@ pub view Report(filings: List<Filing>) {
       <button class="primary" on.click={office.begin_inspection()}>"Inspect again"</button>
       <button on.click={office.leave()}>"Back to the lobby"</button>
     </div>
+    if @outcome is :verdict(verdict) { <Evidence filings={filings} verdict={verdict}/> }
   </div>
 }

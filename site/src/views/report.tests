@@ -27,5 +27,5 @@ test "too many mistakes leave no verdict, and no figures" {
   _ = play(tab, mistakes: 19)
   expect tab.is_visible("No verdict")
   expect text_of(tab, ".reason") == "You gave 53 valid answers, and a verdict needs 54."
-  expect text_of(tab, ".delay, .award") == ""
+  expect text_of(tab, ".delay, .award, .strip") == ""
 }
