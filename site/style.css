@@ -40,6 +40,7 @@ h1, h2, h3, p, ul, dl, dd, figure { margin: 0 }
 }
 
 .paper {
+  --background: var(--paper);
   display: grid;
   grid-template-columns: minmax(0, 1fr);
   gap: 0.9rem;

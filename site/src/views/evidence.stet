@@ -25,7 +25,7 @@ pub view Evidence(filings: List<Filing>, verdict: Verdict) {
     <h2>"The evidence"</h2>
     <p class="note">
       "Each dot is one of your {valid.size} valid answers, and each bar is an average. "
-      "The gold band between the bars is the delay."
+      "The gold band is the delay."
     </p>
     <Plot
       class="by-word"

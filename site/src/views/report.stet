@@ -2,8 +2,10 @@
 import ../office
 import ../rules/filings { Filing }
 import ../rules/verdicts
+import ./breakdown { Breakdown }
 import ./certificate { Certificate }
 import ./evidence { Evidence }
+import ./ledger { Ledger }
 
 pub view Report(filings: List<Filing>) {
   live outcome = verdicts.assess(filings)
@@ -14,6 +16,10 @@ pub view Report(filings: List<Filing>) {
       <button class="primary" on.click={office.begin_inspection()}>"Inspect again"</button>
       <button on.click={office.leave()}>"Back to the lobby"</button>
     </div>
-    if @outcome is :verdict(verdict) { <Evidence filings={filings} verdict={verdict}/> }
+    if @outcome is :verdict(verdict) {
+      <Evidence filings={filings} verdict={verdict}/>
+      <Breakdown by_rule={verdict.by_rule}/>
+    }
+    <Ledger answers={filings}/>
   </div>
 }

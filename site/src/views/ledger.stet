@@ -1,0 +1,67 @@
+// Every answer of a session, and why it was counted or set aside.
+import fields
+import extra/data_table { column }
+import ../rules/filings { Filing, Standing, quickest_ms, slowest_ms }
+import ../rules/verdicts { fewest_valid }
+import ./wall { Wall }
+
+data Line { number: Int, rule: Text, word: Text, after: Text, ms: Int, standing: Text }
+Line is fields.Fields
+
+fn line_for(number: Int, filing: Filing) -> Line {
+  Line {
+    number,
+    rule: filing.trial.rule.label,
+    word: filing.trial.wording().label,
+    after: filing.transition.label,
+    ms: filing.ms,
+    standing: filing.standing().label,
+  }
+}
+
+const columns: List<data_table.Column> = [
+  column("number", "No.", numeric: true),
+  column("sign", "Sign", sortable: false, has_data: false),
+  column("rule", "Rule"),
+  column("word", "Word"),
+  column("after", "Switch"),
+  column("ms", "Time", numeric: true),
+  column("standing", "Ruling"),
+]
+
+pub view Ledger(answers: List<Filing>) {
+  live lines = List.filled_by(answers.size, at => line_for(at + 1, answers[at]))
+  live table = data_table.table(@lines, line => "{line.number}", columns)
+
+  <section class="paper ledger">
+    <h2>"The ledger"</h2>
+    <dl>
+      for standing in Standing.all {
+        <div>
+          <dt>{standing.label}</dt>
+          <dd>"{answers.count(filing => filing.standing() == standing)}"</dd>
+        </div>
+      }
+    </dl>
+    <p class="note">
+      "An answer is valid if it’s right, isn’t the first after a break or a pause, and takes from "
+      "{quickest_ms} to {slowest_ms.with_commas()} ms. A verdict needs {fewest_valid} of them, with "
+      "at least one for every mix of rule, word and switch."
+    </p>
+    <details>
+      <summary>"See all {answers.size} signs"</summary>
+      <data_table.Table table={@table} label="Answers">
+        view cell(line, field) {
+          match field {
+            "sign" => <div class="miniature">
+              <Wall sign={answers[line.number - 1].trial.sign}/>
+            </div>
+            "ms" => "{line.ms} ms"
+            else => "{@table.cell_text(line, field)}"
+          }
+        }
+      </data_table.Table>
+      <data_table.Footer table={@table}/>
+    </details>
+  </section>
+}
