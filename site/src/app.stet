@@ -9,7 +9,9 @@ view Page() {
   <main class="light" on.keydown={keys.press(event)}>
     match office.sitting {
       none => <Lobby/>
-      some(sitting) if sitting.phase == :finished => <Report filings={sitting.filings}/>
+      some(sitting) if sitting.phase == :finished and not office.is_training => <Report
+        filings={sitting.filings}
+      />
       some(sitting) => <Desk sitting={sitting}/>
     }
     <dialog.ConfirmDialog/>

@@ -1,5 +1,6 @@
 // The session that is under way, and the clock that moves it along.
 import ./rules/deck
+import ./rules/lessons { course }
 import ./rules/session { Session }
 import ./rules/signs { Side }
 
@@ -7,12 +8,22 @@ import ./rules/signs { Side }
 const briefing_time = 450ms
 const stamping_time = 450ms
 const scolding_time = 1800ms
+const teaching_time = 3s
 
 pub var sitting: Session? = none
+pub var is_training = false
 
 live phase = @sitting?.phase
 
-pub fn begin_inspection() { @sitting = Session(deck.deal(Random.below(1 << 32))) }
+pub fn begin_inspection() {
+  @sitting = Session(deck.deal(Random.below(1 << 32)))
+  @is_training = false
+}
+
+pub fn begin_training() {
+  @sitting = Session(course.map(lesson => lesson.trial))
+  @is_training = true
+}
 
 pub fn leave() { @sitting = none }
 
@@ -39,9 +50,13 @@ task keep_pace {
     frame_time = await Window.next_frame()
     if edit @sitting is some(current) { current.show(whole_ms(frame_time)) }
   } else if @sitting?.stamped() is some(filing) {
-    await sleep(if filing.is_right() { stamping_time } else { scolding_time })
+    await sleep(time_to_dwell(filing.is_right()))
     if edit @sitting is some(current) { current.move_on() }
   }
+}
+
+fn time_to_dwell(is_right: Bool) -> Duration {
+  if is_right { stamping_time } else if @is_training { teaching_time } else { scolding_time }
 }
 
 task pause_when_away {

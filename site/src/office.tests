@@ -1,4 +1,4 @@
-import test_tabs { css, wait }
+import test_tabs { css, open_tab, wait }
 import ./player { next_sign, seated, text_of }
 
 with test_tabs
@@ -102,4 +102,27 @@ test "leaving asks first, and the next inspection starts afresh" {
   tab.click("Shred and leave")
   tab.click("Begin inspection")
   expect text_of(tab, ".tally") == "0 / 75"
+}
+
+test "training gives advice, issues no certificate, and leads to an inspection" {
+  tab = open_tab("/")
+  tab.click("Start with training")
+  tab.click("Ready")
+  for count in 1..=12 {
+    seen = next_sign(tab)
+    if count == 7 {
+      expect text_of(tab, ".remark") == "New rule. Follow the arrow."
+    }
+
+    tab.press(if count == 3 { seen.wrong_answer() } else { seen.answer })
+    if count == 3 {
+      expect text_of(tab, ".remark") == "You read it! Its ink is red, so it goes left."
+    }
+  }
+
+  wait(1s)
+  expect tab.is_visible("You filed 11 of 12 correctly. From here on, you’re timed.")
+  tab.press("space")
+  expect text_of(tab, "h1") == "Shift 1 of 3" and text_of(tab, ".tally") == "0 / 75"
+  expect tab.is_focused("Ready")
 }

@@ -20,6 +20,8 @@ pub table Standing | label: Str {
 
 pub fn Filing.is_right(self) -> Bool { @trial.accepts(@tray) }
 
+pub fn count_right(filings: [Filing]) -> Int { filings.count(filing => filing.is_right()) }
+
 pub fn Filing.standing(self) -> Standing {
   if not @is_right() { return :wrong }
   if @transition == :warm_up { return :warm_up }

@@ -1,5 +1,5 @@
 // The paper that the Ministry issues: a certificate, or a notice that there won't be one.
-import ../rules/filings { Filing }
+import ../rules/filings { Filing, count_right }
 import ../rules/findings
 import ../rules/verdicts { Delay, Outcome, Verdict }
 
@@ -13,7 +13,7 @@ pub view Certificate(filings: List<Filing>, outcome: Outcome) {
     }
     <footer>
       <p class="score">
-        <b>"{filings.count(filing => filing.is_right())} of {filings.size}"</b>
+        <b>"{count_right(filings)} of {filings.size}"</b>
         <span>"filed correctly"</span>
       </p>
       <Seal/>

@@ -80,27 +80,7 @@ h1 { font-family: var(--font-sans) }
   from { scale: 2; opacity: 0 }
 }
 
-.interval {
-  position: absolute;
-  z-index: 2;
-  top: 50%;
-  left: 50%;
-  display: grid;
-  gap: min(0.8rem, 1.6dvh);
-  width: min(27rem, 100vw - 1.5rem);
-  padding: min(1.5rem, 3dvh) 1.4rem;
-  background: var(--paper);
-  box-shadow: var(--shadow);
-  font-size: 1rem;
-  text-align: center;
-  translate: -50% -50%;
-}
-
-.interval h2 { font-size: 1.5rem }
-.interval small { color: var(--faded) }
-
 @media (max-width: 36rem) {
   .punches { gap: 0 }
   .room { margin-top: 3dvh }
-  .interval { top: -0.5rem; translate: -50% 0 }
 }

@@ -1,11 +1,11 @@
 // The inspector's desk: the rule above, the sign on the wall, and the two trays below.
-import widgets/dialog
 import ../office
-import ../rules/deck { shift_size }
 import ../rules/filings { Filing }
+import ../rules/lessons { course }
 import ../rules/remarks
 import ../rules/session { Session }
 import ../rules/signs { Side }
+import ./interval { Interval }
 import ./placard { Placard }
 import ./supervisor { Mood, Supervisor }
 import ./trays { Trays }
@@ -32,7 +32,7 @@ pub view Desk(sitting: Session) {
       >
         if sitting.stamped() is some(filing) { <Stamp is_right={filing.is_right()}/> }
       </Wall>
-      if sitting.phase is :resting | :paused { <Interval sitting={sitting}/> }
+      if not sitting.is_running() { <Interval sitting={sitting}/> }
     </div>
     <Trays sitting={sitting}/>
   </div>
@@ -51,12 +51,27 @@ fn tray_earned(stamped: Filing?) -> Side? {
 
 fn remark(sitting: Session) -> Text {
   if sitting.stamped() is some(filing) { return remarks.remark_on(filing, sitting.streak()) }
+  if office.is_training { return advice(sitting) }
   if sitting.phase == :resting { remarks.before_shift(sitting.shift()) } else { "" }
+}
+
+fn advice(sitting: Session) -> Text {
+  match sitting.phase {
+    :resting => "A few signs to practice on. Take as long as you like."
+    :finished => "You’ll do."
+    else => course[sitting.position()].advice
+  }
 }
 
 view Progress(sitting: Session) {
   <header>
-    <h1 class="eyebrow">"Shift {sitting.shift()} of {sitting.shift_count()}"</h1>
+    <h1 class="eyebrow">
+      if office.is_training {
+        "Training"
+      } else {
+        "Shift {sitting.shift()} of {sitting.shift_count()}"
+      }
+    </h1>
     <div class="punches" aria-hidden="true">
       for at in 0..sitting.trials.size {
         is_right = sitting.filings.get(at)?.is_right()
@@ -74,40 +89,4 @@ view Stamp(is_right: Bool) {
   <span class="stamp" class.refused={not is_right}>
     if is_right { "Filed" } else { "Misfiled" }
   </span>
-}
-
-view Interval(sitting: Session) {
-  <section class="interval">
-    if sitting.phase == :paused {
-      <h2>"Paused"</h2>
-      <p>"The first sign after a pause is a warm-up, and its time won’t count."</p>
-    } else if sitting.filings.is_empty() {
-      <h2>"Take your seat, Inspector"</h2>
-      <p>"Press ← or F for the left tray, and → or J for the right, or tap them. Esc pauses."</p>
-    } else {
-      latest = sitting.filings[sitting.filings.size - shift_size..]
-      <h2>"Tea break"</h2>
-      <p>
-        "You filed {latest.count(filing => filing.is_right())} of that shift’s {shift_size} signs correctly."
-      </p>
-    }
-    <div class="actions">
-      <button class="primary" autofocus on.click={office.resume()}>"Ready"</button>
-      <button on.click={await resign(sitting.filings.size)}>"Leave"</button>
-    </div>
-    <small class="wide-only">"Press Space when you’re ready."</small>
-  </section>
-}
-
-fn resign(answers: Int) {
-  detail = "Your {answers.with_noun("answer", "answers")} will be shredded."
-  if answers == 0
-      or await dialog.confirm(
-        "Leave your desk?",
-        detail: detail,
-        accept: "Shred and leave",
-        decline: "Stay",
-      ) {
-    office.leave()
-  }
 }

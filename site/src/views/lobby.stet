@@ -30,7 +30,8 @@ pub view Lobby() {
       for trial in specimens key trial.rule { <Specimen trial={trial}/> }
     </ul>
     <div class="actions">
-      <button class="primary" on.click={office.begin_inspection()}>"Begin inspection"</button>
+      <button class="primary" on.click={office.begin_training()}>"Start with training"</button>
+      <button on.click={office.begin_inspection()}>"Begin inspection"</button>
     </div>
     <p class="small-print">
       "An inspection is 75 signs in three shifts. It takes two keys and about two minutes."
