@@ -7,12 +7,10 @@ import ./views/report { Report }
 
 view Page() {
   <main class="light" on.keydown={keys.press(event)}>
-    match office.sitting {
-      none => <Lobby/>
-      some(sitting) if sitting.phase == :finished and not office.is_training => <Report
-        filings={sitting.filings}
-      />
-      some(sitting) => <Desk sitting={sitting}/>
+    match office.screen {
+      :lobby => <Lobby/>
+      :desk(sitting) => <Desk sitting={sitting}/>
+      :report(inspection) => <Report inspection={inspection}/>
     }
     <dialog.ConfirmDialog/>
   </main>

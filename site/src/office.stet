@@ -1,4 +1,6 @@
-// The session that is under way, and the clock that moves it along.
+// Where the inspector is, and the clock that moves a session along.
+import ./archive
+import ./rules/careers { Inspection }
 import ./rules/deck
 import ./rules/lessons { course }
 import ./rules/session { Session }
@@ -10,34 +12,39 @@ const stamping_time = 450ms
 const scolding_time = 1800ms
 const teaching_time = 3s
 
-pub var sitting: Session? = none
+pub type Screen = lobby | desk(Session) | report(Inspection)
+
+pub var screen = Screen.lobby
 pub var is_training = false
 
+pub live sitting: Session? = if @screen is :desk(current) { current } else { none }
 live phase = @sitting?.phase
 
 pub fn begin_inspection() {
-  @sitting = Session(deck.deal(Random.below(1 << 32)))
+  @screen = :desk(Session(deck.deal(Random.below(1 << 32))))
   @is_training = false
 }
 
 pub fn begin_training() {
-  @sitting = Session(course.map(lesson => lesson.trial))
+  @screen = :desk(Session(course.map(lesson => lesson.trial)))
   @is_training = true
 }
 
-pub fn leave() { @sitting = none }
+pub fn leave() { @screen = :lobby }
+
+pub fn open(inspection: Inspection) { @screen = :report(inspection) }
 
 pub fn resume() {
-  if edit @sitting is some(current) { current.resume() }
+  if edit @screen is :desk(current) { current.resume() }
 }
 
 pub fn pause() {
-  if edit @sitting is some(current) { current.pause() }
+  if edit @screen is :desk(current) { current.pause() }
 }
 
 // The time is the event's own, so a busy page adds nothing to it.
 pub fn file(tray: Side, time_stamp: F64) {
-  if edit @sitting is some(current) { _ = current.file(tray, whole_ms(time_stamp)) }
+  if edit @screen is :desk(current) { _ = current.file(tray, whole_ms(time_stamp)) }
 }
 
 task keep_pace {
@@ -48,10 +55,19 @@ task keep_pace {
 
     // The sign is timed from the frame that draws it.
     frame_time = await Window.next_frame()
-    if edit @sitting is some(current) { current.show(whole_ms(frame_time)) }
+    if edit @screen is :desk(current) { current.show(whole_ms(frame_time)) }
   } else if @sitting?.stamped() is some(filing) {
     await sleep(time_to_dwell(filing.is_right()))
-    if edit @sitting is some(current) { current.move_on() }
+    move_on()
+  }
+}
+
+fn move_on() {
+  if edit @screen is :desk(current) { current.move_on() }
+  if @sitting is some(done) and done.phase == :finished and not @is_training {
+    inspection = Inspection { finished_at: Clock.now(), filings: done.filings }
+    archive.keep(inspection)
+    open(inspection)
   }
 }
 

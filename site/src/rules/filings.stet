@@ -1,4 +1,5 @@
 // An answer that the inspector gave, and whether its time may be used.
+import json { Json }
 import ./rota { Transition }
 import ./signs { Side, Trial }
 
@@ -9,6 +10,7 @@ pub const quickest_ms = 150
 pub const slowest_ms = 4000
 
 pub data Filing { trial: Trial, transition: Transition, tray: Side, ms: Int }
+pub Filing is Json
 
 pub table Standing | label: Str {
   valid            | "Valid"

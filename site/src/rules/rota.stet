@@ -1,4 +1,5 @@
 // The order in which the supervisor calls the rules.
+import json { Json }
 import random { Rng }
 import ./signs { Rule }
 
@@ -9,6 +10,8 @@ pub table Transition | label: Str {
   same_rule          | "Same rule"
   new_rule           | "New rule"
 }
+
+pub Transition is Json
 
 pub fn transition(previous: Rule?, rule: Rule) -> Transition {
   before = previous else return :warm_up

@@ -1,4 +1,5 @@
 // What a sign is, where it belongs under each rule, and whether its word helps.
+import json { Json }
 
 // A side of the wall, a way for an arrow to point, and one of the two trays.
 pub type Side = left | right
@@ -38,6 +39,14 @@ pub data Sign { word: Word, ink: Ink, position: Side, arrow: Side }
 
 // A sign, and the rule that is on display while it's filed.
 pub data Trial { rule: Rule, sign: Sign }
+
+// Finished inspections are saved, sign by sign.
+pub Side is Json
+pub Ink is Json
+pub Rule is Json
+pub Word is Json
+pub Sign is Json
+pub Trial is Json
 
 pub table Wording | label: Str {
   helpful         | "Helpful"

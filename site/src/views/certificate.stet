@@ -1,11 +1,14 @@
 // The paper that the Ministry issues: a certificate, or a notice that there won't be one.
-import ../rules/filings { Filing, count_right }
+import locale
+import ../archive
+import ../rules/careers { Inspection }
+import ../rules/filings { count_right }
 import ../rules/findings
 import ../rules/verdicts { Delay, Outcome, Verdict }
 
-pub view Certificate(filings: List<Filing>, outcome: Outcome) {
+pub view Certificate(inspection: Inspection, outcome: Outcome) {
   <article class="certificate">
-    <p class="eyebrow">"Ministry of Signs · Form 27-B"</p>
+    <p class="eyebrow">"Ministry of Signs · {locale.moment_date(inspection.finished_at)}"</p>
     match outcome {
       :verdict(verdict) => <Award verdict={verdict}/>
       :too_few(valid) => <Refusal reason={findings.why_too_few(valid)}/>
@@ -13,7 +16,7 @@ pub view Certificate(filings: List<Filing>, outcome: Outcome) {
     }
     <footer>
       <p class="score">
-        <b>"{count_right(filings)} of {filings.size}"</b>
+        <b>"{count_right(inspection.filings)} of {inspection.filings.size}"</b>
         <span>"filed correctly"</span>
       </p>
       <Seal/>
@@ -23,13 +26,18 @@ pub view Certificate(filings: List<Filing>, outcome: Outcome) {
 }
 
 view Award(verdict: Verdict) {
-  var name = ""
   live rank = findings.rank(verdict.reading.ms)
 
   <h1 tabindex="-1" autofocus>"Certificate of Involuntary Reading"</h1>
   <label class="bearer">
     "This is to certify that Inspector"
-    <input aria-label="Your name" placeholder="Your name here" maxlength="32" value={edit @name}/>
+    <input
+      aria-label="Your name"
+      placeholder="Your name here"
+      maxlength="32"
+      value={archive.name}
+      on.input={archive.rename(value)}
+    />
   </label>
   <p class="award">"holds the rank of " <strong>{@rank.title}</strong> <i>{@rank.citation}</i></p>
   <Delays reading={verdict.reading} switching={verdict.switching}/>

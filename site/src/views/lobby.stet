@@ -1,7 +1,9 @@
 // The first screen, which explains the job.
+import ../archive
 import ../office
 import ../rules/remarks
 import ../rules/signs { Sign, Trial }
+import ./personnel_file { PersonnelFile }
 import ./placard { Placard }
 import ./supervisor { Supervisor }
 import ./wall { Wall }
@@ -16,7 +18,7 @@ pub view Lobby() {
   <div class="lobby">
     <header>
       <p class="eyebrow">"Ministry of Signs · Office of Inspection"</p>
-      <h1>"Do not read " <span>"this sign"</span></h1>
+      <h1 tabindex="-1" autofocus>"Do not read " <span>"this sign"</span></h1>
       <div class="greeting">
         <Supervisor mood={:watchful}/>
         <p>
@@ -36,6 +38,7 @@ pub view Lobby() {
     <p class="small-print">
       "An inspection is 75 signs in three shifts. It takes two keys and about two minutes."
     </p>
+    if not archive.inspections.is_empty() { <PersonnelFile inspections={archive.inspections}/> }
   </div>
 }
 

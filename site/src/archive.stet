@@ -1,0 +1,19 @@
+// What this browser remembers: the inspector's name, and their finished inspections.
+import page
+import storage
+import ./rules/careers { Inspection }
+
+live saved = storage.records<Inspection>("inspections")
+live saved_name = storage.slot<Text>("name", "")
+
+pub live name = @saved_name.value
+pub live inspections = @saved.all.values().sorted_by(inspection => inspection.finished_at)
+
+pub fn rename(to: Str) { @saved_name.set(to) }
+
+pub fn keep(inspection: Inspection) { @saved.set(page.uuid(), inspection) }
+
+pub fn shred() {
+  for id in @saved.all.keys() + @saved.unreadable { @saved.remove(id) }
+  rename("")
+}
