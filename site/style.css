@@ -75,3 +75,9 @@ h1, h2, h3, p, ul, dl, dd, figure { margin: 0 }
 @media (prefers-reduced-motion: reduce) {
   *, ::before, ::after { animation: none !important; transition: none !important }
 }
+
+/* Only the certificate is printed. */
+@media print {
+  main { min-height: 0; background: none }
+  .report > :not(.certificate) { display: none }
+}

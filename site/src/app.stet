@@ -1,4 +1,5 @@
 import widgets/dialog
+import widgets/toasts
 import ./keys
 import ./office
 import ./views/desk { Desk }
@@ -13,5 +14,6 @@ view Page() {
       :report(inspection) => <Report inspection={inspection}/>
     }
     <dialog.ConfirmDialog/>
+    <toasts.ToastList/>
   </main>
 }

@@ -1,6 +1,6 @@
 // The words in which the Ministry gives its verdict, or declines to.
 import ./samples { Group }
-import ./verdicts { Delay, fewest_valid }
+import ./verdicts { Delay, Verdict, fewest_valid }
 
 pub table Rank | title: Str             | citation: Str {
   contrarian   | "Certified Contrarian" | "who did best when lied to, and has a future in policy."
@@ -30,6 +30,15 @@ pub fn confidence(delay: Delay) -> Text {
 
   "Give or take {delay.margin_ms} ms, {reading}."
 }
+
+// The certificate in a sentence or two, for a friend.
+pub fn boast(verdict: Verdict) -> Text {
+  "The Ministry of Signs ranks me {rank(verdict.reading.ms).title}. "
+    + "Reading delay: {with_margin(verdict.reading)}. Switching delay: {with_margin(verdict.switching)}. "
+    + "Do not read this message."
+}
+
+fn with_margin(delay: Delay) -> Text { "{signed_ms(delay.ms)} (±{delay.margin_ms})" }
 
 pub fn why_too_few(valid: Int) -> Text {
   "You gave {valid.with_noun("valid answer", "valid answers")}, and a verdict needs {fewest_valid}."

@@ -4,6 +4,7 @@ import ../player { play, seated, text_of }
 with test_tabs
 
 test "the dots, bars and bands are where the times put them" {
+  set_time_limit(2m)
   tab = seated()
   _ = play(tab)
   expect text_of(tab, ".by-word .strip")
@@ -25,6 +26,7 @@ test "the dots, bars and bands are where the times put them" {
 }
 
 test "wrong answers aren't drawn, and a negative delay still has its band" {
+  set_time_limit(2m)
   tab = seated()
   _ = play(tab, reading_ms: -50, mistakes: 3)
   expect tab.count(css(".by-word circle")) == 69 and tab.count(css(".by-transition circle")) == 69

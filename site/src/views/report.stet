@@ -1,7 +1,9 @@
 // What comes of a finished inspection.
+import widgets/toasts
 import ../office
 import ../rules/careers { Inspection }
-import ../rules/verdicts
+import ../rules/findings
+import ../rules/verdicts { Verdict }
 import ./breakdown { Breakdown }
 import ./certificate { Certificate }
 import ./evidence { Evidence }
@@ -14,6 +16,10 @@ pub view Report(inspection: Inspection) {
     <Certificate inspection={inspection} outcome={@outcome}/>
     <div class="actions">
       <button class="primary" on.click={office.begin_inspection()}>"Inspect again"</button>
+      if @outcome is :verdict(verdict) {
+        <button on.click={await copy_result(verdict)}>"Copy result"</button>
+        <button on.click={Window.print()}>"Print"</button>
+      }
       <button on.click={office.leave()}>"Back to the lobby"</button>
     </div>
     if @outcome is :verdict(verdict) {
@@ -22,4 +28,12 @@ pub view Report(inspection: Inspection) {
     }
     <Ledger answers={inspection.filings}/>
   </div>
+}
+
+fn copy_result(verdict: Verdict) {
+  if await Clipboard.write(findings.boast(verdict)) {
+    toasts.show("Your result has been copied.", kind: :success)
+  } else {
+    toasts.show("This browser wouldn’t copy it.", kind: :error)
+  }
 }

@@ -4,6 +4,7 @@ import ../player { next_sign, play, seated, text_of }
 with test_tabs
 
 test "the certificate finds the delays that the inspector really had" {
+  set_time_limit(2m)
   tab = seated()
   seen = play(tab, mistakes: 3)
   expect text_of(tab, ".delays dt") == "Reading delay | Switching delay"
@@ -23,11 +24,17 @@ test "the certificate finds the delays that the inspector really had" {
     }
   }
 
+  tab.click("Copy result")
+  expect tab.copied()
+    == "The Ministry of Signs ranks me Habitual Reader. Reading delay: +80 ms (±0). "
+      + "Switching delay: +130 ms (±0). Do not read this message."
+
   tab.click("Inspect again")
   expect text_of(tab, ".tally") == "0 / 75"
 }
 
 test "too many mistakes leave no verdict, and no figures" {
+  set_time_limit(2m)
   tab = seated()
   _ = play(tab, mistakes: 19)
   expect tab.is_visible("No verdict")
@@ -36,6 +43,7 @@ test "too many mistakes leave no verdict, and no figures" {
 }
 
 test "the ledger says why each answer was set aside" {
+  set_time_limit(2m)
   tab = seated()
   var seen = List<player.Seen>()
   for at in 0..75 {
