@@ -5,6 +5,7 @@ import ./rules/deck
 import ./rules/lessons { course }
 import ./rules/session { Session }
 import ./rules/signs { Side }
+import ./sounds
 
 // The rule shows for the same time before every sign, whether or not it has changed.
 const briefing_time = 450ms
@@ -44,7 +45,13 @@ pub fn pause() {
 
 // The time is the event's own, so a busy page adds nothing to it.
 pub fn file(tray: Side, time_stamp: F64) {
-  if edit @screen is :desk(current) { _ = current.file(tray, whole_ms(time_stamp)) }
+  filed = if edit @screen is :desk(current) {
+    current.file(tray, whole_ms(time_stamp))
+  } else {
+    none
+  }
+
+  if filed is some(filing) { sounds.stamp(filing.is_right()) }
 }
 
 task keep_pace {

@@ -126,3 +126,11 @@ test "training gives advice, issues no certificate, and leads to an inspection" 
   expect text_of(tab, "h1") == "Shift 1 of 3" and text_of(tab, ".tally") == "0 / 75"
   expect tab.is_focused("Ready")
 }
+
+test "the sound stays off after a reload" {
+  tab = seated()
+  tab.click("Mute")
+  tab.reload()
+  tab.click("Begin inspection")
+  expect tab.is_visible("Unmute")
+}

@@ -1,10 +1,12 @@
 // The inspector's desk: the rule above, the sign on the wall, and the two trays below.
+import icons { Icon }
 import ../office
 import ../rules/filings { Filing }
 import ../rules/lessons { course }
 import ../rules/remarks
 import ../rules/session { Session }
 import ../rules/signs { Side }
+import ../sounds
 import ./interval { Interval }
 import ./placard { Placard }
 import ./supervisor { Mood, Supervisor }
@@ -79,6 +81,13 @@ view Progress(sitting: Session) {
       }
     </div>
     <span class="tally">"{sitting.filings.size} / {sitting.trials.size}"</span>
+    <button
+      class="small icon"
+      aria-label={if sounds.is_on { "Mute" } else { "Unmute" }}
+      on.click={sounds.toggle()}
+    >
+      <Icon name={if sounds.is_on { icons.volume_2 } else { icons.volume_x }}/>
+    </button>
     <button class="small" disabled={not sitting.is_running()} on.click={office.pause()}>
       "Pause"
     </button>
