@@ -128,7 +128,8 @@ test "training gives advice, issues no certificate, and leads to an inspection" 
 }
 
 test "the sound stays off after a reload" {
-  tab = seated()
+  tab = open_tab("/")
+  tab.click("Begin inspection")
   tab.click("Mute")
   tab.reload()
   tab.click("Begin inspection")

@@ -3,10 +3,14 @@ import test_tabs { BrowserTab, css, open_tab, wait }
 
 pub data Seen { rule: Text, word: Text, answer: Text }
 
+// Sound needs Chromium, which is much slower than the simulated browser, so this mutes it.
 pub fn seated() -> BrowserTab {
   tab = open_tab("/")
   tab.click("Begin inspection")
-  tab.press("space")
+
+  // Tabs share the setting, so a second one is quiet already.
+  if tab.is_visible("Mute") { tab.click("Mute") }
+  tab.click("Ready")
   tab
 }
 
