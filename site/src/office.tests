@@ -135,3 +135,19 @@ test "the sound stays off after a reload" {
   tab.click("Begin inspection")
   expect tab.is_visible("Unmute")
 }
+
+test "Space starts the shift, as the card says, even after a click elsewhere" {
+  tab = open_tab("/")
+  tab.click("Begin inspection")
+  tab.click(css(each("header .icon", ".tray-left", ".remark")))
+  tab.press("space")
+  wait(1s)
+  expect tab.count(css(".plate")) == 1
+}
+
+test "Space on the Leave button leaves" {
+  tab = open_tab("/")
+  tab.click("Begin inspection")
+  tab.press_in("Leave", "space")
+  expect tab.is_visible("Start with training")
+}

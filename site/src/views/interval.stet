@@ -29,7 +29,12 @@ view Break(sitting: Session) {
   }
   <div class="actions">
     <button class="primary" autofocus on.click={office.resume()}>"Ready"</button>
-    <button on.click={await resign(sitting.filings.size)}>"Leave"</button>
+    <button
+      on.keydown.space={event.stop_propagation()}
+      on.click={await resign(sitting.filings.size)}
+    >
+      "Leave"
+    </button>
   </div>
   <small class="wide-only">"Press Space when you’re ready."</small>
 }
