@@ -2,7 +2,7 @@
 
 @palette { color: #24493b; gray: warm }
 
-/* Red and blue belong to the signs. The rest of the Ministry is green, brass and paper. */
+/* At the desk, red and blue mean ink and nothing else. The rest of the Ministry is green, brass and paper. */
 :root {
   --red: #d0261c;
   --blue: #1552c9;
@@ -40,7 +40,6 @@ h1, h2, h3, p, ul, dl, dd, figure { margin: 0 }
 }
 
 .paper {
-  --background: var(--paper);
   display: grid;
   grid-template-columns: minmax(0, 1fr);
   gap: 0.9rem;
@@ -49,6 +48,8 @@ h1, h2, h3, p, ul, dl, dd, figure { margin: 0 }
   box-shadow: var(--shadow);
 }
 
+.paper tr { --row-background: var(--paper) }
+.paper th { background: var(--paper) }
 .paper h2 { font-size: 1.5rem }
 .note { color: var(--faded); font-size: 0.95rem }
 
@@ -79,5 +80,6 @@ h1, h2, h3, p, ul, dl, dd, figure { margin: 0 }
 /* Only the certificate is printed. */
 @media print {
   main { min-height: 0; background: none }
+  .certificate ::placeholder { color: transparent }
   .report > :not(.certificate) { display: none }
 }

@@ -1,4 +1,5 @@
-import test_tabs { css, open_tab }
+import test_tabs { css, open_tab, wait }
+import ./player { next_sign, play }
 
 with test_tabs
 
@@ -10,4 +11,36 @@ test "the lobby explains each rule by a misleading sign" {
     "It says LEFT. Never mind. It hangs on the right, so it goes right.",
     "It says LEFT. Never mind. Its arrow points right, so it goes right.",
   ]
+}
+
+test "the whole desk is in view, and the sign hangs on the side that it should" {
+  (width, height) = each((360, 640), (800, 360), (1280, 800))
+  tab = open_tab("/")
+  tab.resize(width, height)
+  tab.click("Start with training")
+  tab.click("Ready")
+  _ = next_sign(tab)
+
+  expect tab.name_of(css(".plate")) == "MEMO in red ink, hanging left, pointing left"
+  (sign, tray) = (tab.bounding_box(css(".plate")), tab.bounding_box(css(".tray-left")))
+  expect sign.x >= 0.0 and sign.x + sign.width < F64(width) / 2.0
+  expect sign.y + sign.height < tray.y and tray.y + tray.height <= F64(height)
+}
+
+test "the report and the personnel file fit a phone" {
+  set_time_limit(3m)
+  tab = player.seated()
+  tab.resize(360, 640)
+  expect not tab.overflows_horizontally(css(".desk header"))
+  _ = play(tab)
+  tab.click("See all 75 signs")
+  expect not tab.overflows_horizontally(css("html"))
+  tab.click("Back to the lobby")
+  wait(2s)
+  expect not tab.overflows_horizontally(css("html"))
+}
+
+test "nothing that's pressed at random breaks the page" {
+  set_time_limit(2m)
+  open_tab("/").run_random_steps(60)
 }

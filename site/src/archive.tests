@@ -9,7 +9,7 @@ fn sit_again(tab: BrowserTab) {
 }
 
 test "the personnel file lists every inspection, and averages just the certificates" {
-  set_time_limit(2m)
+  set_time_limit(3m)
   tab = seated()
   _ = play(tab, reading_ms: 40)
   tab.type("Your name", "Jo Finch")

@@ -16,13 +16,14 @@ test "a right answer is filed, and a wrong one is explained" {
 }
 
 test "the letters and the trays answer as the arrow keys do" {
-  way = each("letter", "click", "enter")
+  way = each("letter", "click", "tap", "enter")
   tab = seated()
   for count in 1..=6 {
     side = next_sign(tab).answer
     match way {
       "letter" => tab.press(if side == "left" { "f" } else { "j" })
       "click" => tab.click(css(".tray-{side}"))
+      "tap" => tab.tap(css(".tray-{side}"))
       else => tab.press_in(css(".tray-{side}"), "enter")
     }
 

@@ -28,9 +28,6 @@ pub view Lobby() {
         </p>
       </div>
     </header>
-    <ul class="specimens" aria-label="The three rules">
-      for trial in specimens key trial.rule { <Specimen trial={trial}/> }
-    </ul>
     <div class="actions">
       <button class="primary" on.click={office.begin_training()}>"Start with training"</button>
       <button on.click={office.begin_inspection()}>"Begin inspection"</button>
@@ -38,6 +35,9 @@ pub view Lobby() {
     <p class="small-print">
       "An inspection is 75 signs in three shifts. It takes two keys and about two minutes."
     </p>
+    <ul class="specimens" aria-label="The three rules">
+      for trial in specimens key trial.rule { <Specimen trial={trial}/> }
+    </ul>
     if not archive.inspections.is_empty() { <PersonnelFile inspections={archive.inspections}/> }
   </div>
 }
