@@ -1,5 +1,5 @@
-import test_tabs { css, open_tab, wait }
-import ./player { next_sign, seated, text_of }
+import test_tabs { BrowserTab, css, open_tab, wait }
+import ./player { Seen, next_sign, seated, text_of }
 
 with test_tabs
 
@@ -53,24 +53,49 @@ test "a tray that's held down doesn't answer the next sign when it's let go" {
   expect text_of(tab, ".tally") == "1 / 75"
 }
 
-test "a pause takes the sign down until the inspector is ready" {
-  way = each("key", "button", "other tab")
-  tab = seated()
-  before = next_sign(tab)
+type Interruption = escape_key | pause_button | other_tab | lost_focus
+
+fn interrupt(tab: BrowserTab, way: Interruption) {
   match way {
-    "key" => tab.press("escape")
-    "button" => tab.click("Pause")
-    else => {
+    :escape_key => tab.press("escape")
+    :pause_button => tab.click("Pause")
+    :other_tab => {
       tab.hide()
       tab.show()
     }
+
+    // Tab goes from the last control to the browser's own toolbar, and the page stays in view.
+    :lost_focus => tab.press_in(css(".tray-right"), "tab")
   }
+}
+
+test "a pause takes the sign down until the inspector is ready" {
+  way: Interruption = each(:escape_key, :pause_button, :other_tab, :lost_focus)
+  tab = seated()
+  before = next_sign(tab)
+  interrupt(tab, way)
 
   wait(1m)
   tab.press("left")
   expect tab.is_visible("Paused") and tab.count(css(".plate")) == 0
   tab.press("space")
   expect next_sign(tab) == before and text_of(tab, ".tally") == "0 / 75"
+}
+
+test "a pause between two signs keeps the answer, and holds back the next sign" {
+  way: Interruption = each(:escape_key, :pause_button, :other_tab, :lost_focus)
+  (delay, stamp) = each((100ms, "Filed"), (700ms, ""))
+  tab = seated()
+  tab.press(next_sign(tab).answer)
+  wait(delay)
+  expect text_of(tab, ".stamp") == stamp
+  interrupt(tab, way)
+
+  wait(1m)
+  expect tab.is_visible("Paused") and tab.count(css(".plate")) == 0
+  tab.click("Ready")
+  tab.press(next_sign(tab).answer)
+  expect text_of(tab, ".tally") == "2 / 75"
 }
 
 test "the trays follow the rule, and a shift ends in a break that counts the right answers" {
