@@ -177,3 +177,44 @@ test "Space on the Leave button leaves" {
   tab.press_in("Leave", "space")
   expect tab.is_visible("Start with training")
 }
+
+// The wall stays bare for this long, and then a sign comes under the same rule. It may wait for the
+// next frame, which is at most 17 ms away.
+fn expect_sign_after(tab: BrowserTab, time: Duration) {
+  rule = text_of(tab, ".rule .placard")
+  wait(time - 1ms)
+  expect tab.count(css(".plate")) == 0
+  wait(18ms)
+  expect tab.count(css(".plate")) == 1 and text_of(tab, ".rule .placard") == rule
+}
+
+test "the rule shows for 450 ms before a sign, whether it's new and however the last one went" {
+  (is_right, stamp_time) = each((true, 450ms), (false, 1800ms))
+  tab = seated()
+  for _ in 0..25 {
+    expect_sign_after(tab, 450ms)
+    seen = next_sign(tab)
+    tab.press(if is_right { seen.answer } else { seen.wrong_answer() })
+
+    // The next rule isn't given away while the stamp is up.
+    wait(stamp_time - 1ms)
+    expect tab.count(css(".stamp")) == 1 and text_of(tab, ".rule .placard") == seen.rule
+    wait(1ms)
+    expect tab.count(css(".stamp")) == 0
+  }
+}
+
+test "the rule shows for its full time again after a pause" {
+  tab = seated()
+  wait(each(300ms, 1s))
+  tab.press("escape")
+  tab.press("space")
+  expect_sign_after(tab, 450ms)
+}
+
+test "an early key neither shortens the rule's time nor lengthens it" {
+  tab = seated()
+  wait(200ms)
+  tab.press(each("left", "space"))
+  expect_sign_after(tab, 250ms)
+}
