@@ -218,3 +218,30 @@ test "an early key neither shortens the rule's time nor lengthens it" {
   tab.press(each("left", "space"))
   expect_sign_after(tab, 250ms)
 }
+
+// Plays the first few signs of an inspection, and goes back to the lobby.
+fn sample_order(tab: BrowserTab) -> List<Seen> {
+  var order = List<Seen>()
+  for _ in 0..6 {
+    order.push(next_sign(tab))
+    tab.press("left")
+  }
+
+  tab.press("escape")
+  tab.click("Leave")
+  tab.click("Shred and leave")
+  order
+}
+
+test "each inspection is dealt in a new order, on one visit and on the next" {
+  tab = seated()
+  var orders: List<List<Seen>> = [sample_order(tab)]
+  for is_new_visit in [false, true, true] {
+    if is_new_visit { tab.reload() }
+    tab.click("Begin inspection")
+    tab.click("Ready")
+    order = sample_order(tab)
+    expect not orders.has(order)
+    orders.push(order)
+  }
+}

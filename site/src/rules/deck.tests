@@ -37,4 +37,28 @@ test "each shift opens with a meaningless sign" (seed: Int) {
   expect deal(seed).chunks(shift_size).all(shift => shift[0].wording() == :meaningless)
 }
 
+// Of 600 fair deals, half is 300 and a third is 200. These bounds are five deviations from those.
+test "a sign's place in the session gives away neither its rule, its wording nor its tray" {
+  deals = List.filled_by(600, seed => deal(seed))
+  for at in 0..75 {
+    trials = deals.map(dealt => dealt[at])
+    expect 240 <= trials.count(trial => trial.accepts(:left)) <= 360
+    for rule in Rule.all { expect 142 <= trials.count(trial => trial.rule == rule) <= 258 }
+    if at % shift_size == 0 { continue }
+    for wording in Wording.all {
+      expect 142 <= trials.count(trial => trial.wording() == wording) <= 258
+    }
+  }
+}
+
+test "no two sessions call the rules alike, and between them they use all eight looks" {
+  deals = List.filled_by(50, seed => deal(seed))
+  expect Set.of(deals.map(switches_in)).size == 50
+  expect Set.of(deals.flat_map(dealt => looks(dealt.map(trial => trial.sign)))).size == 8
+}
+
+fn switches_in(trials: [Trial]) -> List<Bool> {
+  List.filled_by(trials.size - 1, at => trials[at].rule != trials[at + 1].rule)
+}
+
 expect deal(1) != deal(2)
