@@ -43,7 +43,10 @@ test "a sign's place in the session gives away neither its rule, its wording nor
   for at in 0..75 {
     trials = deals.map(dealt => dealt[at])
     expect 240 <= trials.count(trial => trial.accepts(:left)) <= 360
-    for rule in Rule.all { expect 142 <= trials.count(trial => trial.rule == rule) <= 258 }
+    for rule in Rule.all {
+      expect 142 <= trials.count(trial => trial.rule == rule) <= 258
+    }
+
     if at % shift_size == 0 { continue }
     for wording in Wording.all {
       expect 142 <= trials.count(trial => trial.wording() == wording) <= 258

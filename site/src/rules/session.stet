@@ -17,6 +17,9 @@ pub type Session {
   pub readonly filings: List<Filing> = [],
   pub readonly phase: Phase = :resting,
   previous_rule: Rule? = none,
+
+  // The positions of the signs that a break or a pause has held up.
+  held_up: ProofOnly<List<Int>> = proof_only([0]),
 }
   claim match @phase {
     :finished => @filings.size == @trials.size > 0
@@ -25,9 +28,61 @@ pub type Session {
   }
   // No sign is skipped or filed twice, and each is judged by the rule that it was dealt with.
   claim every at, filing in @filings { filing.trial == @trials[at] }
+  // A sign that was held up is a warm-up. Any other is compared with the sign just before it.
+  claim every at, filing in @filings {
+    match filing.transition {
+      :warm_up => @held_up.has(at)
+      :same_rule => not @held_up.has(at) and at > 0 and @trials[at - 1].rule == @trials[at].rule
+      :new_rule => not @held_up.has(at) and at > 0 and @trials[at - 1].rule != @trials[at].rule
+    }
+  }
+  // So nobody gains a valid answer by thinking a sign over during a pause.
+  claim every at, filing in @filings {
+    if @held_up.has(at) { not filing.is_valid() }
+  }
+  // Each shift opens with a warm-up.
+  claim every at, filing in @filings {
+    if at % 25 == 0 { filing.transition == :warm_up }
+  }
+  // These two carry the claims above from each sign to the next.
+  claim every at in @held_up { at <= @filings.size }
+  claim @is_next_sign_prepared()
+  // A sign is held up just when the session stops at it, and nothing undoes that.
+  claim every method {
+    every at: Int {
+      @held_up.has(at)
+        == (old @held_up.has(at) or (@phase is :resting | :paused and at == @filings.size))
+    }
+  }
+  // A sign that has been seen stays up, on the same clock, until it's answered or held up.
+  claim every method {
+    if old @phase is :showing(_) and @filings.size == old @filings.size {
+      @phase == old @phase or @held_up.has(@filings.size)
+    }
+  }
+  // The deal never changes, and nor does an answer that has been given.
+  claim every method { @trials == old @trials }
+  claim every method {
+    every at, filing in old @filings { @filings.get(at) == filing }
+  }
+
+// What has to be so of the next sign, for its answer to get the right transition.
+spec fn Session.is_next_sign_prepared(self) -> Bool {
+  next = @filings.size
+  knows_last_rule = @previous_rule == @filings.last()?.trial.rule
+  match @phase {
+    :resting | :paused => @held_up.has(next)
+    :briefing | :showing(_) if @held_up.has(next) => @previous_rule is none
+    :briefing | :showing(_) => knows_last_rule and next % 25 != 0
+    :stamping => knows_last_rule and not @held_up.has(next)
+    :finished => true
+  }
+}
 
 pub fn Session.new(take trials: List<Trial>) -> Session {
   require not trials.is_empty()
+  claim result.trials == trials and result.filings.is_empty() and result.phase == :resting
+  claim result.held_up == [0]
 
   Session { trials }
 }
@@ -59,12 +114,18 @@ pub fn Session.streak(self) -> Int {
 }
 
 pub fn Session.resume(edit self) {
+  claim @phase == if old @phase is :resting | :paused { Phase.briefing } else { old @phase }
+  claim @filings == old @filings
+
   if @phase is not :resting | :paused { return }
   @previous_rule = none
   @phase = :briefing
 }
 
 pub fn Session.show(edit self, now_ms: Int) {
+  claim @phase == if old @phase is :briefing { Phase.showing(now_ms) } else { old @phase }
+  claim @filings == old @filings
+
   if @phase is :briefing { @phase = :showing(now_ms) }
 }
 
@@ -75,6 +136,11 @@ pub fn Session.file(edit self, tray: Side, now_ms: Int) -> Filing? {
     some(filing) =>
       @filings == old @filings + [filing] and filing.trial == old @trial() and filing.tray == tray
     none => identical(self, old self)
+  }
+
+  // It's timed from the moment that its sign was shown.
+  claim if old @phase is :showing(shown_ms) and result is some(filing) {
+    filing.ms == now_ms - shown_ms and @phase == :stamping
   }
 
   :showing(since_ms) = @phase else return none
@@ -88,13 +154,36 @@ pub fn Session.file(edit self, tray: Side, now_ms: Int) -> Filing? {
 }
 
 pub fn Session.move_on(edit self) {
-  if @phase is :stamping { @phase = @after_stamping() }
+  claim if old @phase is not :stamping { identical(self, old self) }
+  claim @filings == old @filings
+
+  // The only breaks are those between shifts.
+  claim if old @phase is :stamping {
+    match @phase {
+      :finished => @filings.size == @trials.size
+      :resting => @filings.size % 25 == 0
+      :briefing => @filings.size % 25 != 0
+      else => false
+    }
+  }
+
+  if @phase is not :stamping { return }
+  @phase = @after_stamping()
+  if @phase is :resting { @held_up = proof_only(@held_up + [@filings.size]) }
 }
 
 // A pause after a shift's last answer does nothing, since a break is coming anyway.
 pub fn Session.pause(edit self) {
+  spec is_shift_over = old @phase is :stamping
+    and (old @filings.size % 25 == 0 or old @filings.size == old @trials.size)
+  claim @phase
+    == if is_shift_over or old @phase is :resting | :finished { old @phase } else { Phase.paused }
+  claim @filings == old @filings
+
   if @phase is :stamping and @after_stamping() is not :briefing { return }
-  if @is_running() { @phase = :paused }
+  if not @is_running() { return }
+  @phase = :paused
+  @held_up = proof_only(@held_up + [@filings.size])
 }
 
 fn Session.after_stamping(self) -> Phase {
