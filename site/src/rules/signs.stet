@@ -55,6 +55,10 @@ pub table Wording | label: Str {
 }
 
 pub fn Trial.answer(self) -> Side {
+  claim if @rule == :ink { (result == :left) == (@sign.ink == :red) }
+  claim if @rule == :position { result == @sign.position }
+  claim if @rule == :arrow { result == @sign.arrow }
+
   match @rule {
     :ink => @sign.ink.tray
     :position => @sign.position
@@ -64,7 +68,14 @@ pub fn Trial.answer(self) -> Side {
 
 pub fn Trial.accepts(self, tray: Side) -> Bool { tray == @answer() }
 
+spec fn names(word: Word, tray: Side) -> Bool {
+  if tray == :left { word is :red | :left } else { word is :blue | :right }
+}
+
 pub fn Trial.wording(self) -> Wording {
+  claim (result == :helpful) == names(@sign.word, @answer())
+  claim (result == :misleading) == any tray: Side { tray != @answer() and names(@sign.word, tray) }
+
   urged = @sign.word.urges else return :meaningless
   if @accepts(urged) { :helpful } else { :misleading }
 }
@@ -90,6 +101,13 @@ table word_for(rule: Rule, tray: Side) -> Word {
 
 pub proof fn has_exactly_one_right_answer(trial: Trial) {
   claim trial.accepts(:left) != trial.accepts(:right)
+  claim trial.accepts(trial.answer())
+}
+
+// The deck's balance is counted by `is_kind`, so that mustn't miss a sign or count one twice.
+pub proof fn is_of_exactly_one_kind(trial: Trial, rule: Rule, wording: Wording) {
+  claim trial.is_kind(trial.rule, trial.wording())
+  claim if rule != trial.rule or wording != trial.wording() { not trial.is_kind(rule, wording) }
 }
 
 // Neither the word nor the two other properties can change where a sign belongs.
