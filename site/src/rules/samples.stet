@@ -21,7 +21,30 @@ pub fn Group.has(self, filing: Filing) -> Bool {
   filing.trial.is_kind(@rule, @wording) and filing.transition == @transition
 }
 
+// An answer belongs to the group that describes it, and to no other.
+pub proof fn has_just_its_own(group: Group, filing: Filing) {
+  spec own = Group {
+    rule: filing.trial.rule,
+    wording: filing.trial.wording(),
+    transition: filing.transition,
+  }
+
+  claim group.has(filing) == (group == own)
+}
+
+// Every mix is listed once, so none is left out of an average or given double weight.
+pub proof fn lists_each_group_once(group: Group) {
+  claim groups.has(group) == (group.transition != :warm_up)
+  claim groups.size == 18
+}
+
 pub fn gather(filings: [Filing]) -> List<Sample> {
+  claim result.size == groups.size
+  claim every at, sample in result {
+    sample.group == groups[at]
+      and sample.times.size == filings.count(filing => groups[at].has(filing))
+  }
+
   groups.map(group => {
     Sample {
       group,

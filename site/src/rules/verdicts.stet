@@ -27,12 +27,23 @@ pub fn assess(filings: [Filing]) -> Outcome {
   spec has_enough = filings.count(filing => filing.is_valid()) >= 54
   claim (result is :verdict(_)) == (has_enough and covers_every_group(valid_among(filings)))
 
+  // The reason that's given for a refusal is true.
+  claim match result {
+    :too_few(valid) => valid == filings.count(filing => filing.is_valid()) and not has_enough
+    :none_in(group) =>
+      groups.has(group) and not valid_among(filings).any(filing => group.has(filing))
+    :verdict(_) => true
+  }
+
   assess_valid(valid_among(filings))
 }
 
 pub fn valid_among(filings: [Filing]) -> List<Filing> {
   claim result.size == filings.count(filing => filing.is_valid())
   claim every filing in result { filing.tray == filing.trial.answer() }
+  claim every filing: Filing {
+    result.has(filing) == (filings.has(filing) and filing.is_valid())
+  }
 
   filings.filter(filing => filing.is_valid())
 }
@@ -52,6 +63,16 @@ pub proof fn wrong_answers_are_excluded(filings: [Filing]) {
   prove identical(valid_among(filings), valid_among(right))
 }
 
+// Nor has a warm-up, a guess or a slow answer.
+pub proof fn invalid_answers_are_excluded(filings: [Filing]) {
+  spec valid = filings.filter(filing => filing.is_valid())
+  claim if assess(filings) returns outcome {
+    if assess(valid) returns without_invalid { outcome == without_invalid }
+  }
+
+  prove identical(valid_among(filings), valid_among(valid))
+}
+
 proof fn valid_answers_are_right(filings: [Filing]) {
   spec right = filings.filter(filing => filing.tray == filing.trial.answer())
   claim identical(
@@ -64,6 +85,10 @@ proof fn valid_answers_are_right(filings: [Filing]) {
 
 fn assess_valid(valid: [Filing]) -> Outcome {
   claim (result is :verdict(_)) == (valid.size >= 54 and covers_every_group(valid))
+  claim if result is :too_few(count) { count == valid.size < 54 }
+  claim if result is :none_in(group) {
+    groups.has(group) and not valid.any(filing => group.has(filing))
+  }
 
   if valid.size < fewest_valid { return :too_few(valid.size) }
   if groups.first_where(group => not valid.any(filing => group.has(filing))) is some(empty) {
