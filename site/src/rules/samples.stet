@@ -55,7 +55,10 @@ pub fn gather(filings: [Filing]) -> List<Sample> {
 
 // The average of the chosen groups' own averages.
 pub fn average_ms(samples: [Sample], is_chosen: fn(Group) -> Bool) -> Int {
-  whole(mean(samples.filter(sample => is_chosen(sample.group)).map(sample => mean(sample.times))))
+  means = samples.filter(sample => is_chosen(sample.group)).map(sample => mean(sample.times))
+
+  // Thirds aren't exact in an F64, so a true half could fall just short and be rounded down.
+  whole((mean(means) * 1e6).round() / 1e6)
 }
 
 // Twice the standard error of the difference between two halves of the compared groups. Chance

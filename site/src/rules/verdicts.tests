@@ -1,4 +1,5 @@
 import random
+import ./auditor
 import ./inspectors { misfile, steady_filings }
 
 fn verdict_of(filings: [Filing]) -> Verdict {
@@ -92,6 +93,20 @@ test "the true delay is inside the margin in about nineteen sessions of twenty" 
   }
 
   expect 368 <= reading_hits <= 392 and 368 <= switching_hits <= 392
+}
+
+// Every valid answer takes a time of its own, so no two groups or rules have the same delays.
+fn with_erratic_times(seed: Int) -> List<Filing> {
+  var filings = steady_filings(seed), rng = random.new(seed)
+  for edit filing in filings { filing.ms = rng.between(150, 4000) }
+  for _ in 0..rng.below(19) { misfile(edit filings[rng.below(75)]) }
+  filings
+}
+
+test "every figure matches the auditor's, for an erratic inspector" (seed: Int) {
+  filings = with_erratic_times(seed)
+  if assess(filings) is :none_in(_) { return }
+  expect verdict_of(filings) == auditor.audit(filings)
 }
 
 expect assess([]) == :too_few(0)

@@ -1,0 +1,75 @@
+// The README's sums, done another way and with none of the code in samples.stet. Each valid answer
+// is weighed by how many share its group.
+import ./filings { Filing }
+import ./signs { Rule }
+import ./verdicts { Delay, RuleDelays, Verdict }
+
+data Answer { filing: Filing, group_size: Int, group_mean: F64 }
+
+pub fn audit(filings: [Filing]) -> Verdict {
+  answers = weigh(filings.filter(filing => filing.is_valid()))
+  worded = answers.filter(answer => answer.filing.trial.wording() is :helpful | :misleading)
+  Verdict {
+    helpful_ms: average(answers, filing => filing.trial.wording() == :helpful),
+    meaningless_ms: average(answers, filing => filing.trial.wording() == :meaningless),
+    misleading_ms: average(answers, filing => filing.trial.wording() == :misleading),
+    same_rule_ms: average(answers, filing => filing.transition == :same_rule),
+    new_rule_ms: average(answers, filing => filing.transition == :new_rule),
+    reading: Delay { ms: reading(answers), margin_ms: margin(answers, worded, 6) },
+    switching: Delay { ms: switching(answers), margin_ms: margin(answers, answers, 9) },
+    by_rule: Rule.all.map(rule => {
+      own = answers.filter(answer => answer.filing.trial.rule == rule)
+      RuleDelays {
+        rule,
+        average_ms: average(own, _ => true),
+        reading_ms: reading(own),
+        switching_ms: switching(own),
+      }
+    }),
+  }
+}
+
+fn weigh(valid: [Filing]) -> List<Answer> {
+  valid.map(filing => {
+    peers = valid.filter(other => {
+      other.trial.rule == filing.trial.rule
+        and other.trial.wording() == filing.trial.wording()
+        and other.transition == filing.transition
+    })
+
+    Answer {
+      filing,
+      group_size: peers.size,
+      group_mean: F64(peers.sum(peer => peer.ms)) / F64(peers.size),
+    }
+  })
+}
+
+// A group has from one to four answers, so weights in twelfths are exact. A half is rounded up.
+fn average(answers: [Answer], is_chosen: fn(Filing) -> Bool) -> Int {
+  chosen = answers.filter(answer => is_chosen(answer.filing))
+  total = chosen.sum(answer => 12 / answer.group_size * answer.filing.ms)
+  weight = chosen.sum(answer => 12 / answer.group_size)
+  (2 * total + weight) / (2 * weight)
+}
+
+fn reading(answers: [Answer]) -> Int {
+  average(answers, filing => filing.trial.wording() == :misleading)
+    - average(answers, filing => filing.trial.wording() == :helpful)
+}
+
+fn switching(answers: [Answer]) -> Int {
+  average(answers, filing => filing.transition == :new_rule)
+    - average(answers, filing => filing.transition == :same_rule)
+}
+
+// A delay is a weighted sum of times, so its variance is theirs times the sum of the squared
+// weights.
+fn margin(all: [Answer], compared: [Answer], groups_a_side: Int) -> Int {
+  squares = all.sum(answer => square(F64(answer.filing.ms) - answer.group_mean))
+  weights = compared.sum(answer => square(1.0 / F64(groups_a_side * answer.group_size)))
+  standard_error = (squares / F64(all.size - 18) * weights).sqrt()
+  (2.0 * standard_error).round().to_int() else panic("a margin is a finite number")
+}
+
+fn square(number: F64) -> F64 { number * number }
