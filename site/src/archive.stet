@@ -16,4 +16,7 @@ pub fn keep(inspection: Inspection) { @saved.set(page.uuid(), inspection) }
 pub fn shred() {
   for id in @saved.all.keys() + @saved.unreadable { @saved.remove(id) }
   rename("")
+
+  // A full store may refuse even a blank name, but it can still remove the old one.
+  if @saved_name.has_failed { _ = Storage.set(:local, "name", none) }
 }

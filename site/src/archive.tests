@@ -1,5 +1,8 @@
-import test_tabs { BrowserTab, css, open_tab, wait }
+import json
+import test_tabs { BrowserTab, css, open_tab, role, wait }
 import ./player { play, seated, text_of }
+import ./rules/filings { Filing }
+import ./rules/inspectors { steady_filings }
 
 with test_tabs
 
@@ -46,4 +49,60 @@ test "two tabs share one file, which is shredded only after asking" {
   wait(1s)
   expect open_tab("/").count(css(".personnel")) == 0
   expect first.stored(:local, "name") == `""`
+}
+
+fn saved_text(filings: [Filing]) -> Text {
+  json.encode(Inspection { finished_at: Clock.now(), filings })
+}
+
+// Opens the lobby in a browser that has these texts as its saved inspections.
+fn lobby_with(texts: [Text]) -> BrowserTab {
+  tab = open_tab("/")
+  for at, text in texts { tab.store_file("inspections/{at}", text.bytes) }
+  tab.reload()
+  tab
+}
+
+fn shred_file(tab: BrowserTab) {
+  tab.click("Shred my file")
+  tab.click("Shred it")
+  wait(1s)
+}
+
+test "with a full store, a certificate comes with a warning, and is saved along with the next" {
+  set_time_limit(3m)
+  tab = seated()
+  tab.set_storage_full(true)
+  _ = play(tab, reading_ms: 40)
+  expect text_of(tab, ".delay") == "+40 ms | +130 ms"
+  expect tab.has_text(role(:alert), "couldn't be saved on this device")
+  other = open_tab("/")
+  expect other.count(css(".personnel")) == 0
+
+  tab.set_storage_full(false)
+  sit_again(tab)
+  _ = play(tab, reading_ms: 150)
+  expect tab.count(role(:alert)) == 0
+  other.reload()
+  expect text_of(other, ".personnel tbody button") == "Incurable Reader | Occasional Glancer"
+}
+
+test "a file can be shredded while the store is full, with a name that was saved or wasn't" {
+  is_name_saved = each(true, false)
+  tab = lobby_with([saved_text(steady_filings(1))])
+  tab.set_storage_full(not is_name_saved)
+  tab.click("Habitual Reader")
+  tab.type("Your name", "Jo Finch")
+  tab.click("Back to the lobby")
+
+  tab.set_storage_full(true)
+  shred_file(tab)
+  expect tab.stored(:local, "name") is none and tab.stored_file("inspections/0") is none
+  expect tab.count(css(".personnel")) == 0
+
+  // Nor is the name on the next person's certificate.
+  tab.set_storage_full(false)
+  tab.store_file("inspections/next", saved_text(steady_filings(2)).bytes)
+  tab.click("Habitual Reader")
+  expect tab.value("Your name") == ""
 }
