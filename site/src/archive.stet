@@ -8,6 +8,8 @@ live saved_name = storage.slot<Text>("name", "")
 
 pub live name = @saved_name.value
 pub live inspections = @saved.all.values().sorted_by(inspection => inspection.finished_at)
+pub live unreadable_count = @saved.unreadable.size
+pub live is_empty = @inspections.is_empty() and @unreadable_count == 0 and @name.is_empty()
 
 pub fn rename(to: Str) { @saved_name.set(to) }
 

@@ -106,3 +106,47 @@ test "a file can be shredded while the store is full, with a name that was saved
   tab.click("Habitual Reader")
   expect tab.value("Your name") == ""
 }
+
+test "an inspection that can't be read is owned up to, and spoils neither the list nor the average" {
+  good = saved_text(steady_filings(1))
+  bad: Text = each(
+    "",
+    "null",
+    good.first_bytes(good.size / 2),
+    good.replace(`"ink":"red"`, `"ink":"green"`),
+    good.replace(`"tray"`, `"bin"`),
+  )
+
+  tab = lobby_with([good, bad, good])
+  expect text_of(tab, ".personnel tbody button") == "Habitual Reader | Habitual Reader"
+  expect tab.is_visible("This is the average of your 2 certificates.")
+  expect text_of(tab, ".delay") == "+80 ms | +130 ms"
+  expect tab.is_visible("This leaves out 1 saved inspection that the Ministry can’t read.")
+
+  // It's kept, since another version of the page may be able to read it.
+  expect tab.stored_file("inspections/1")?.text() == bad
+}
+
+test "a file can be shredded even if none of it can be read" {
+  tab = lobby_with(["smudged", "torn"])
+  expect tab.is_visible("This leaves out 2 saved inspections that the Ministry can’t read.")
+  shred_file(tab)
+  expect tab.stored_file("inspections/0") is none and tab.stored_file("inspections/1") is none
+  expect tab.count(css(".personnel")) == 0
+}
+
+test "a name can be shredded even if its inspection was never saved" {
+  tab = open_tab("/")
+  tab.store(:local, "name", `"Jo Finch"`)
+  shred_file(tab)
+  expect tab.stored(:local, "name") == `""` and tab.count(css(".personnel")) == 0
+}
+
+test "a saved inspection with no answers, or impossible times, opens with no verdict" {
+  (count, ms) = each((0, 500), (75, -1), (75, Int.max_value()))
+  filings = steady_filings(1)[..count].map(filing => Filing { ..filing, ms })
+  tab = lobby_with([saved_text(filings)])
+  tab.click("No verdict")
+  expect text_of(tab, ".reason") == "You gave 0 valid answers, and a verdict needs 54."
+  expect text_of(tab, ".score b") == "{count} of {count}"
+}

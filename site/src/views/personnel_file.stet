@@ -50,18 +50,24 @@ pub view PersonnelFile(inspections: List<Inspection>) {
     } else {
       <p class="note">"With two certificates, the Ministry can average them for a surer figure."</p>
     }
-    <data_table.Table table={@table} label="Past inspections">
-      view cell(line, field) {
-        if field == "rank" {
-          <button class="link" on.click={office.open(inspections[line.number - 1])}>
-            {line.rank}
-          </button>
-        } else {
-          "{@table.cell_text(line, field)}"
+    if not inspections.is_empty() {
+      <data_table.Table table={@table} label="Past inspections">
+        view cell(line, field) {
+          if field == "rank" {
+            <button class="link" on.click={office.open(inspections[line.number - 1])}>
+              {line.rank}
+            </button>
+          } else {
+            "{@table.cell_text(line, field)}"
+          }
         }
-      }
-    </data_table.Table>
+      </data_table.Table>
+    }
     if @table.page_count > 1 { <data_table.Footer table={@table}/> }
+    if archive.unreadable_count > 0 {
+      unread = archive.unreadable_count.with_noun("saved inspection", "saved inspections")
+      <p class="note">"This leaves out {unread} that the Ministry can’t read."</p>
+    }
     <p><button class="small" on.click={await ask_to_shred()}>"Shred my file"</button></p>
   </section>
 }
