@@ -1,10 +1,18 @@
 import widgets/dialog
 import widgets/toasts
+import ./archive
 import ./keys
 import ./office
+import ./rules/deck
 import ./views/desk { Desk }
 import ./views/lobby { Lobby }
 import ./views/report { Report }
+
+// Whichever control begins an inspection, it's dealt from a random number, and never a fixed one.
+claim before deck.deal(seed) { Random.below(4_294_967_296) returned seed }
+
+// The file is never shredded without a yes.
+claim before archive.shred() { dialog.confirm returned true }
 
 view Page() {
   <main class="light" on.keydown={keys.press(event)}>
