@@ -150,3 +150,33 @@ test "a saved inspection with no answers, or impossible times, opens with no ver
   expect text_of(tab, ".reason") == "You gave 0 valid answers, and a verdict needs 54."
   expect text_of(tab, ".score b") == "{count} of {count}"
 }
+
+// Every group has two signs for each tray, so these are the margins that verdicts.tests works out.
+test "each delay is shown with its own margin, and each rule with its own delays" {
+  var filings = steady_filings(1)
+  for edit filing in filings {
+    filing.ms += if filing.tray == :left { 90 } else { -90 }
+    if filing.trial.is_kind(:arrow, :misleading) { filing.ms -= 90 }
+  }
+
+  tab = lobby_with([saved_text(filings), saved_text(filings)])
+  expect tab.texts(css(".margin"))
+    == ["Give or take 42 ms, unlikely to be chance.", "Give or take 35 ms, unlikely to be chance."]
+
+  tab.click(css(".personnel tbody tr:first-child button"))
+  expect text_of(tab, ".delay") == "+50 ms | +130 ms"
+  expect tab.texts(css(".margin")) == [
+    "Give or take 60 ms, so this could be chance.",
+    "Give or take 49 ms, unlikely to be chance.",
+  ]
+  expect tab.texts(css(".breakdown tbody tr")) == [
+    "Ink 698 ms +80 ms +130 ms",
+    "Position 498 ms +80 ms +130 ms",
+    "Arrow 568 ms −10 ms +130 ms",
+  ]
+
+  tab.click("Copy result")
+  expect (tab.copied() else "").contains(
+    "Reading delay: +50 ms (±60). Switching delay: +130 ms (±49)."
+  )
+}
