@@ -4,18 +4,21 @@ You're an inspector at the Ministry of Signs. File each sign left or right by it
 
 Press **←** or **F** for the left tray, and **→** or **J** for the right, or tap the trays. Red ink goes left, and blue goes right. **Esc** pauses, and **Space** goes on. There's a short training. Finished inspections are kept in your browser, and an unfinished one is lost if you reload.
 
+If the browser's store is full, you still get your certificate, with a warning that it wasn't saved. It's saved along with the next one, if there's room by then and the page is still open. A saved inspection that can't be read is left out of the personnel file, which says so, and is kept until you shred the file.
+
 The page is HTML and SVG, written in Stet. Stet's pages are experimental, and this one has only been tried in Chromium. These commands need Node 22.15 or later, and some tests need Chromium.
 
-    stet run --watch    # serves the page
-    stet prove          # proves its claims
-    stet test           # runs its tests
-    stet release        # writes the site to site/dist
+    stet run --watch      # serves the page
+    stet prove            # proves its claims
+    stet test --scripts   # runs its tests, and test/pixels.mjs
+    stet release          # writes the site to site/dist
 
 ## How it measures
 
 A session has three shifts, each of one warm-up sign and 24 timed ones. The 72 timed signs fall into 18 groups of four: three rules, times three kinds of word (helpful, meaningless, misleading), times whether the rule has just changed. Every group has the same four mixes of ink, position and arrow.
 
-- An answer is **valid** if it's right, isn't the first after a break or a pause, and takes from 150 to 4,000 ms. Leaving the tab pauses the session.
+- The rule shows for 450 ms before every sign, whether or not it has changed. An answer is timed from the frame that draws its sign.
+- An answer is **valid** if it's right, isn't the first after a break or a pause, and takes from 150 to 4,000 ms. The session pauses if the tab is hidden or the window loses the focus.
 - The **reading delay** is the average of the misleading groups, less that of the helpful ones. The **switching delay** is the same for a new rule against a repeated one. Each group has equal weight, so that uneven mistakes don't leak one delay into the other.
 - Each delay has a **margin** of two standard errors. One session is a small sample, and the certificate says when a delay could be chance. The personnel file averages your certificates, which narrows the margin. The rank is a joke, and ignores the margin.
 
@@ -23,21 +26,28 @@ A session has three shifts, each of one warm-up sign and 24 timed ones. The 72 t
 
 These are proved, for every call that returns:
 
-- **Every sign has exactly one right answer under a rule,** and only the property that the rule names decides it (`signs.stet`).
-- **A full session has equal numbers of helpful and misleading signs for each rule:** eight of each, however it's shuffled (`deck.stet`). The build counts the two fixed decks, and the proof carries that count through the deal.
-- **No sign is skipped or filed twice,** each is judged by the rule that it was dealt with, and an answer is taken only while a sign is showing (`session.stet`).
-- **Wrong answers are excluded from the timing.** The outcome is the same as if they had never been given (`verdicts.stet`).
-- **Too few valid answers produce no verdict.** There's a verdict exactly when at least 54 answers are valid and every group has one (`verdicts.stet`, `filings.stet`).
+- **Every sign has exactly one right answer under a rule,** and only the property that the rule names decides it. Red ink goes left and blue right, and a position or an arrow goes to its own side. A word is helpful if it names the right tray, by side or by color, and misleading if it names the other (`signs.stet`). How a sign is drawn is only tested.
+- **A full session has equal numbers of helpful and misleading signs for each rule:** eight of each, however it's shuffled (`deck.stet`). The build counts the two fixed decks, and the proof carries that count through the deal. That the page plays the whole deal is only tested.
+- **No sign is skipped or filed twice,** each is judged by the rule that it was dealt with, and an answer is taken just when a sign is showing. Neither the deal nor an answer changes during a session (`session.stet`).
+- **An answer's time runs from when its sign was shown to when it was filed** (`session.stet`). The page supplies those two moments, and that's only tested.
+- **A sign that was seen before a pause is never valid.** An answer is a warm-up exactly when a break or a pause held its sign up. Any other is marked as a new rule or the same one by the sign just before it, even if that was misfiled (`session.stet`). That the page pauses when it should is only tested.
+- **Wrong answers are excluded from the timing,** and so are warm-ups and answers that are too quick or too slow. The outcome is the same as if they were struck from the list (`verdicts.stet`).
+- **Too few valid answers produce no verdict.** There's a verdict exactly when at least 54 answers are valid and each of the 18 groups has one, and the reason for a refusal is true. A valid answer belongs to the group of its own rule, word and switch, and to no other (`verdicts.stet`, `samples.stet`, `filings.stet`). The sums that are done on the groups are only tested.
+- **Every deal's seed is a random number, and the file is shredded only after a yes** (`app.stet`). These two cover every call of `deal` and `shred`, and rest on Stet's experimental model of a page. That the seed mixes the signs well is only tested.
+
+One rule is checked on every deal, which would panic otherwise: the deck has a sign for each rule and switch that the supervisor calls.
 
 These are only tested:
 
 - Dealing and measuring always finish, without a panic.
-- The words are classed as helpful, meaningless or misleading as a person would class them.
-- The 18 groups hold the same four signs, and each answer is put in the right group.
-- The delays, margins and averages are right. A made-up inspector's known delays are recovered exactly, wherever the mistakes fall.
-- The page draws the rule and the sign that it judges by, times answers correctly, and shows the right figures, plots and tables. The page tests play whole sessions from what's drawn.
+- The 18 groups hold the same four signs. Each inspection has a new order, and a sign's place in it gives away neither its rule nor its tray, nor a timed sign's kind of word.
+- The delays, margins and averages are right. A made-up inspector's known delays are recovered exactly, wherever the mistakes fall, and an erratic one's match a second way of doing the sums (`auditor.tests`).
+- The page draws the rule and the sign that it judges by, times answers correctly, and shows the right figures, plots and tables. The page tests play whole sessions from the markup.
+- A sign's color, side and arrow look as they should. test/pixels.mjs reads them from screenshots of the 12 training signs, on a desktop and on a phone in dark mode.
+- The rule shows for its 450 ms, and Esc, the Pause button, hiding the tab and losing the focus each pause the session.
+- What's saved and shredded, including with a full store, an inspection that can't be read, or two tabs.
 
-No test hears the sounds or checks the printout. The limits above were chosen by judgment, and haven't been tried on real players.
+No test hears the sounds, checks the printout, or hides the page without its also losing the focus. The limits above were chosen by judgment, and haven't been tried on real players.
 
 ## The code
 
