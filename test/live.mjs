@@ -1,0 +1,103 @@
+#!/usr/bin/env node
+// Plays the built page on a real clock, for what a page test can't do: there, every press arrives
+// the moment that it's made.
+import assert from "node:assert/strict"
+import { test } from "node:test"
+import { setTimeout as sleep } from "node:timers/promises"
+import { withPage } from "./support/chromium.mjs"
+
+test("an answer is timed from its sign's frame to its press, however late the page hears of it", () =>
+  withPage(keepTime, async tab => {
+    await click(tab, "Begin inspection")
+    for (let at = 0; at < 75; at++) {
+      if (at % 25 === 0) await click(tab, "Ready")
+      await nextSign(tab)
+      const timestamp = Date.now() / 1000 + 0.01
+      await sleep(60)
+      await press(tab, "ArrowLeft", timestamp)
+    }
+
+    await until(tab, () => document.querySelector(".ledger") !== null)
+    assert.deepEqual(await ledgerTimes(tab), await tab.run(() => window.times))
+  }))
+
+// Runs in the page, as a second stopwatch. It also cuts the waits between signs to a tenth.
+function keepTime() {
+  const { setTimeout } = window
+  window.setTimeout = (call, ms) => setTimeout(call, ms / 10)
+  window.times = []
+
+  // An element's first size is reported in the frame that first draws it.
+  let sign, shownAt
+  const layout = new ResizeObserver(() => {
+    shownAt = document.timeline.currentTime
+    layout.disconnect()
+  })
+
+  new MutationObserver(() => {
+    const hung = document.querySelector(".desk .hung")
+    if (hung && hung !== sign) layout.observe(hung)
+    sign = hung
+  }).observe(document, { subtree: true, childList: true })
+
+  function stop(event) {
+    if (!event.isTrusted || shownAt === undefined) return
+    window.times.push(Math.round(event.timeStamp) - Math.round(shownAt))
+    shownAt = undefined
+  }
+
+  for (const name of ["keydown", "pointerdown"]) window.addEventListener(name, stop, true)
+}
+
+async function ledgerTimes(tab) {
+  await click(tab, "See all 75 signs")
+  const cells = []
+  for (const page of [1, 2, 3]) {
+    await click(tab, `Page ${page}`)
+    cells.push(...(await texts(tab, ".ledger tbody td:nth-child(6)")))
+  }
+
+  return cells.map(cell => parseInt(cell))
+}
+
+function texts(tab, selector) {
+  return tab.run(selector => [...document.querySelectorAll(selector)].map(match => match.textContent), selector)
+}
+
+// Waits for a function in the page to return something, and returns that.
+async function until(tab, find, ...values) {
+  for (const deadline = Date.now() + 30_000; Date.now() < deadline; await sleep(5)) {
+    const found = await tab.run(find, ...values)
+    if (found) return found
+  }
+
+  assert.fail(`gave up waiting for ${find} ${values}`)
+}
+
+function nextSign(tab) {
+  return until(tab, () => document.querySelector(".desk .hung:not(:has(.stamp))") !== null)
+}
+
+// The middle of the control whose name starts with these words.
+function locate(tab, name) {
+  return until(tab, name => {
+    const controls = [...document.querySelectorAll("button, summary")]
+    const control = controls.find(control => (control.ariaLabel ?? control.textContent).startsWith(name))
+    control?.scrollIntoView({ block: "nearest", behavior: "instant" })
+    const box = control?.getBoundingClientRect()
+    return box && { x: box.x + box.width / 2, y: box.y + box.height / 2 }
+  }, name)
+}
+
+// A press's `timestamp` says when it was made, in seconds since 1970. Without one, it's made now.
+async function click(tab, name, timestamp) {
+  const mouse = { ...(await locate(tab, name)), button: "left", clickCount: 1 }
+  await tab.send("Input.dispatchMouseEvent", { type: "mousePressed", ...mouse, timestamp })
+  await tab.send("Input.dispatchMouseEvent", { type: "mouseReleased", ...mouse })
+}
+
+async function press(tab, key, timestamp) {
+  const text = { Enter: "\r", " ": " " }[key]
+  await tab.send("Input.dispatchKeyEvent", { type: "keyDown", key, text, timestamp })
+  await tab.send("Input.dispatchKeyEvent", { type: "keyUp", key })
+}
