@@ -6,6 +6,17 @@ import { test } from "node:test"
 import { setTimeout as sleep } from "node:timers/promises"
 import { withPage } from "./support/chromium.mjs"
 
+// Each of these files a sign, by a press that was made at `timestamp`. They're taken in turn, so a
+// key comes after Ready, after a tray and after the scenery have been clicked.
+const ways = [
+  (tab, timestamp) => press(tab, "ArrowLeft", timestamp),
+  (tab, timestamp) => click(tab, "File right", timestamp),
+  (tab, timestamp) => press(tab, "j", timestamp),
+  (tab, timestamp) => tap(tab, "File left", timestamp),
+  (tab, timestamp) => focusTray(tab).then(() => press(tab, "Enter", timestamp)),
+  (tab, timestamp) => click(tab, "The supervisor").then(() => press(tab, "f", timestamp)),
+]
+
 test("an answer is timed from its sign's frame to its press, however late the page hears of it", () =>
   withPage(keepTime, async tab => {
     await click(tab, "Begin inspection")
@@ -14,7 +25,7 @@ test("an answer is timed from its sign's frame to its press, however late the pa
       await nextSign(tab)
       const timestamp = Date.now() / 1000 + 0.01
       await sleep(60)
-      await press(tab, "ArrowLeft", timestamp)
+      await ways[at % ways.length](tab, timestamp)
     }
 
     await until(tab, () => document.querySelector(".ledger") !== null)
@@ -78,10 +89,10 @@ function nextSign(tab) {
   return until(tab, () => document.querySelector(".desk .hung:not(:has(.stamp))") !== null)
 }
 
-// The middle of the control whose name starts with these words.
+// The middle of the control or picture whose name starts with these words.
 function locate(tab, name) {
   return until(tab, name => {
-    const controls = [...document.querySelectorAll("button, summary")]
+    const controls = [...document.querySelectorAll("button, summary, [role=img]")]
     const control = controls.find(control => (control.ariaLabel ?? control.textContent).startsWith(name))
     control?.scrollIntoView({ block: "nearest", behavior: "instant" })
     const box = control?.getBoundingClientRect()
@@ -94,6 +105,16 @@ async function click(tab, name, timestamp) {
   const mouse = { ...(await locate(tab, name)), button: "left", clickCount: 1 }
   await tab.send("Input.dispatchMouseEvent", { type: "mousePressed", ...mouse, timestamp })
   await tab.send("Input.dispatchMouseEvent", { type: "mouseReleased", ...mouse })
+}
+
+async function tap(tab, name, timestamp) {
+  const touchPoints = [await locate(tab, name)]
+  await tab.send("Input.dispatchTouchEvent", { type: "touchStart", touchPoints, timestamp })
+  await tab.send("Input.dispatchTouchEvent", { type: "touchEnd", touchPoints: [] })
+}
+
+function focusTray(tab) {
+  return tab.run(() => document.querySelector(".tray").focus())
 }
 
 async function press(tab, key, timestamp) {
