@@ -28,6 +28,7 @@ main {
     repeating-linear-gradient(90deg, transparent 0 46px, #24493b0a 46px 92px),
     var(--wall);
   min-height: 100dvh;
+  outline: none;
 }
 
 h1, h2, h3, p, ul, dl, dd, figure { margin: 0 }

@@ -53,6 +53,7 @@ function keepTime() {
 
   function stop(event) {
     if (!event.isTrusted || shownAt === undefined) return
+    if (event.type === "pointerdown" && !event.target.closest(".tray")) return
     window.times.push(Math.round(event.timeStamp) - Math.round(shownAt))
     shownAt = undefined
   }

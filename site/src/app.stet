@@ -14,8 +14,10 @@ claim before deck.deal(seed) { Random.below(4_294_967_296) returned seed }
 // The file is never shredded without a yes.
 claim before archive.shred() { dialog.confirm returned true }
 
+// The tabindex keeps the focus inside the page. A key that's pressed while nothing has the focus
+// comes as a copy, which has lost the time of the press.
 view Page() {
-  <main class="light" on.keydown={keys.press(event)}>
+  <main class="light" tabindex="-1" on.keydown={keys.press(event)}>
     match office.screen {
       :lobby => <Lobby/>
       :desk(sitting) => <Desk sitting={sitting}/>
