@@ -53,6 +53,15 @@ test "a tray that's held down doesn't answer the next sign when it's let go" {
   expect text_of(tab, ".tally") == "1 / 75"
 }
 
+test "Space on a tray doesn't answer a sign that came while it was down" {
+  tab = seated()
+  tab.focus(css(".tray-left"))
+  tab.key_down("space")
+  _ = next_sign(tab)
+  tab.key_up("space")
+  expect text_of(tab, ".tally") == "0 / 75"
+}
+
 type Interruption = escape_key | pause_button | other_tab | lost_focus
 
 fn interrupt(tab: BrowserTab, way: Interruption) {

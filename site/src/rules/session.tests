@@ -36,6 +36,13 @@ test "a sign that was seen before a pause comes back as a warm-up" {
   expect session.filings.map(filing => filing.standing()) == [:warm_up, :warm_up, :valid]
 }
 
+test "a press that was made before its sign was shown is no answer, even if it arrives after" {
+  var session = started([:ink])
+  session.show(1000)
+  expect session.file(:left, 999) is none
+  expect session.file(:left, 1600)?.ms == 600
+}
+
 test "there's a break after each shift but the last" {
   var session = Session(deck.deal(7))
   for shift in 1..=3 {
