@@ -14,6 +14,7 @@ const ways = [
   (tab, timestamp) => press(tab, "j", timestamp),
   (tab, timestamp) => tap(tab, "File left", timestamp),
   (tab, timestamp) => focusTray(tab).then(() => press(tab, "Enter", timestamp)),
+  (tab, timestamp) => focusTray(tab).then(() => press(tab, " ", timestamp)),
   (tab, timestamp) => click(tab, "The supervisor").then(() => press(tab, "f", timestamp)),
 ]
 

@@ -62,6 +62,19 @@ test "Space on a tray doesn't answer a sign that came while it was down" {
   expect text_of(tab, ".tally") == "0 / 75"
 }
 
+test "every key answers as it goes down, and not again as it repeats or comes up" {
+  key = each("left", "right", "f", "j", "enter", "space")
+  tab = seated()
+  tab.focus(css(".tray-left"))
+  _ = next_sign(tab)
+  tab.key_down(key)
+  expect text_of(tab, ".tally") == "1 / 75"
+  _ = next_sign(tab)
+  tab.key_repeat(key)
+  tab.key_up(key)
+  expect text_of(tab, ".tally") == "1 / 75"
+}
+
 type Interruption = escape_key | pause_button | other_tab | lost_focus
 
 fn interrupt(tab: BrowserTab, way: Interruption) {

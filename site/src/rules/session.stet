@@ -28,6 +28,8 @@ pub type Session {
   }
   // No sign is skipped or filed twice, and each is judged by the rule that it was dealt with.
   claim every at, filing in @filings { filing.trial == @trials[at] }
+  // No sign is answered before it's shown.
+  claim every filing in @filings { filing.ms >= 0 }
   // A sign that was held up is a warm-up. Any other is compared with the sign just before it.
   claim every at, filing in @filings {
     match filing.transition {
