@@ -131,9 +131,10 @@ pub fn Session.show(edit self, now_ms: Int) {
   if @phase is :briefing { @phase = :showing(now_ms) }
 }
 
-// An answer only counts while its sign is showing.
-pub fn Session.file(edit self, tray: Side, now_ms: Int) -> Filing? {
-  claim (result is none) == (old @phase is not :showing(_))
+// An answer only counts if it was given while its sign was showing. On a busy page, a press from
+// before the sign can arrive after it.
+pub fn Session.file(edit self, tray: Side, pressed_ms: Int) -> Filing? {
+  claim (result is not none) == (old @phase is :showing(shown_ms) and shown_ms <= pressed_ms)
   claim match result {
     some(filing) =>
       @filings == old @filings + [filing] and filing.trial == old @trial() and filing.tray == tray
@@ -142,13 +143,14 @@ pub fn Session.file(edit self, tray: Side, now_ms: Int) -> Filing? {
 
   // It's timed from the moment that its sign was shown.
   claim if old @phase is :showing(shown_ms) and result is some(filing) {
-    filing.ms == now_ms - shown_ms and @phase == :stamping
+    filing.ms == pressed_ms - shown_ms and @phase == :stamping
   }
 
   :showing(since_ms) = @phase else return none
+  if pressed_ms < since_ms { return none }
   trial = @trial()
   transition = rota.transition(@previous_rule, trial.rule)
-  filing = Filing { trial, transition, tray, ms: now_ms - since_ms }
+  filing = Filing { trial, transition, tray, ms: pressed_ms - since_ms }
   @filings.push(filing)
   @previous_rule = trial.rule
   @phase = :stamping

@@ -19,8 +19,8 @@ pub view Trays(sitting: Session) {
   </div>
 }
 
-// A press counts as the finger lands. A click with no press before it comes from a keyboard or a
-// screen reader.
+// A press counts as the finger lands, though a button would wait for Space to come up. A click with
+// no press before it comes from Enter or a screen reader.
 view Tray(side: Side, rule: Rule, sheets: Int) {
   label = remarks.tray_label(rule, side)
 
@@ -28,6 +28,11 @@ view Tray(side: Side, rule: Rule, sheets: Int) {
     class="plain tray tray-{side.name}"
     aria-label="File {side.name}: {label}"
     on.pointerdown={if event.button == 0 { office.file(side, event.time_stamp) }}
+    on.keydown={
+      if event.key != " " { return }
+      event.prevent_default()
+      if not event.repeat { office.file(side, event.time_stamp) }
+    }
     on.click={if event.click_count == 0 { office.file(side, event.time_stamp) }}
   >
     <span class="sheets" style.height="{min(sheets, 40)}px"></span>
