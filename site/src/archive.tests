@@ -1,6 +1,6 @@
 import json
 import test_tabs { BrowserTab, css, open_tab, role, wait }
-import ./player { play, seated, text_of }
+import ./player { play, play_to, seated, text_of }
 import ./rules/filings { Filing }
 import ./rules/inspectors { steady_filings }
 
@@ -49,6 +49,15 @@ test "two tabs share one file, which is shredded only after asking" {
   wait(1s)
   expect open_tab("/").count(css(".personnel")) == 0
   expect first.stored(:local, "name") == `""`
+}
+
+test "an inspection is kept from its last answer, without waiting for the stamp" {
+  set_time_limit(2m)
+  tab = seated()
+  play_to(tab, 75, is_last_right: false)
+  wait(1s)
+  tab.reload()
+  expect tab.count(css(".personnel tbody tr")) == 1
 }
 
 fn saved_text(filings: [Filing]) -> Text {

@@ -84,3 +84,17 @@ fn Seen.plain_ms(self, reading_ms: Int) -> Int {
 
   rule_ms + word_ms
 }
+
+// Files the signs up to number `last`, and returns while that one's stamp is still up.
+pub fn play_to(tab: BrowserTab, last: Int, is_last_right: Bool = true) {
+  for number in 1..=last {
+    if number is 26 | 51 {
+      wait(2s)
+      tab.press("space")
+    }
+
+    seen = next_sign(tab)
+    wait(200ms)
+    tab.press(if number < last or is_last_right { seen.answer } else { seen.wrong_answer() })
+  }
+}
