@@ -60,6 +60,35 @@ test "an inspection is kept from its last answer, without waiting for the stamp"
   expect tab.count(css(".personnel tbody tr")) == 1
 }
 
+test "wherever a reload comes, the answers have been kept or else the browser asks first" {
+  set_time_limit(3m)
+  (count, delay) = (each(0, 1, 25, 74, 75), each(100ms, 5s))
+  tab = seated()
+  play_to(tab, count)
+  wait(delay)
+  tab.reload()
+  expect tab.count(css(".personnel tbody tr")) == if count == 75 { 1 } else { 0 }
+  expect tab.browser_messages().has("Leave site?") == (0 < count < 75)
+}
+
+test "a reload asks nothing in training, or once the answers have been given up" {
+  is_training = each(true, false)
+  tab = open_tab("/")
+  tab.click(if is_training { "Start with training" } else { "Begin inspection" })
+  tab.click("Mute")
+  tab.click("Ready")
+  play_to(tab, if is_training { each(2, 12) } else { 2 })
+  if not is_training {
+    tab.press("escape")
+    tab.click("Leave")
+    tab.click("Shred and leave")
+  }
+
+  wait(1s)
+  tab.reload()
+  expect tab.browser_messages().is_empty() and tab.count(css(".personnel")) == 0
+}
+
 fn saved_text(filings: [Filing]) -> Text {
   json.encode(Inspection { finished_at: Clock.now(), filings })
 }
