@@ -2,7 +2,7 @@
 
 You're an inspector at the Ministry of Signs. File each sign left or right by its **ink**, its **position** or its **arrow**, whichever the supervisor's board says, while its word insists otherwise. After 75 signs, or about two minutes, a certificate separates the delay that reading cost you from the delay that switching rules did.
 
-Press **←** or **F** for the left tray, and **→** or **J** for the right, or tap the trays. Red ink goes left, and blue goes right. **Esc** pauses, and **Space** goes on. There's a short training. Finished inspections are kept in your browser, and an unfinished one is lost if you reload.
+Press **←** or **F** for the left tray, and **→** or **J** for the right, or tap the trays. Red ink goes left, and blue goes right. **Esc** pauses, and **Space** goes on. There's a short training. An inspection is kept in your browser from its last answer. An unfinished one isn't, so the browser is told to ask before you reload or leave, though a phone may not.
 
 If the browser's store is full, you still get your certificate, with a warning that it wasn't saved. It's saved along with the next one, if there's room by then and the page is still open. A saved inspection that can't be read is left out of the personnel file, which says so, and is kept until you shred the file.
 

@@ -1,4 +1,5 @@
 // Where the inspector is, and the clock that moves a session along.
+import router
 import ./archive
 import ./rules/careers { Inspection }
 import ./rules/deck
@@ -20,6 +21,7 @@ pub var is_training = false
 
 pub live sitting: Session? = if @screen is :desk(current) { current } else { none }
 live phase = @sitting?.phase
+live is_under_way = @sitting is some(current) and 0 < current.filings.size < current.trials.size
 
 pub fn begin_inspection() {
   @screen = :desk(Session(deck.deal(Random.below(1 << 32))))
@@ -64,18 +66,19 @@ task keep_pace {
     frame_time = await Window.next_frame()
     if edit @screen is :desk(current) { current.show(whole_ms(frame_time)) }
   } else if @sitting?.stamped() is some(filing) {
+    // An inspection is kept before its last stamp is over, since the page may be gone by then.
+    completed = completed_inspection()
+    if completed is some(inspection) { archive.keep(inspection) }
     await sleep(time_to_dwell(filing.is_right()))
-    move_on()
+    if edit @screen is :desk(current) { current.move_on() }
+    if completed is some(inspection) { open(inspection) }
   }
 }
 
-fn move_on() {
-  if edit @screen is :desk(current) { current.move_on() }
-  if @sitting is some(done) and done.phase == :finished and not @is_training {
-    inspection = Inspection { finished_at: Clock.now(), filings: done.filings }
-    archive.keep(inspection)
-    open(inspection)
-  }
+fn completed_inspection() -> Inspection? {
+  current = try @sitting
+  if @is_training or current.filings.size < current.trials.size { return none }
+  Inspection { finished_at: Clock.now(), filings: current.filings }
 }
 
 fn time_to_dwell(is_right: Bool) -> Duration {
@@ -87,6 +90,12 @@ task pause_when_away {
     await Window.wait_for(["blur", "visibilitychange"])
     pause()
   }
+}
+
+task guard_answers {
+  run while @is_under_way and not @is_training
+
+  await router.ask_before_leaving("Leave your desk? Your answers will be shredded.")
 }
 
 fn whole_ms(time_stamp: F64) -> Int {
