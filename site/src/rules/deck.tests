@@ -33,6 +33,11 @@ test "a word that means something speaks of the property that is being sorted" (
   }
 }
 
+test "MEMO doesn't always go left" {
+  memos = left_deck.filter(card => card.transition != :warm_up and card.trial.sign.word == :memo)
+  expect memos.any(card => card.trial.accepts(:right))
+}
+
 test "each shift opens with a meaningless sign" (seed: Int) {
   expect deal(seed).chunks(shift_size).all(shift => shift[0].wording() == :meaningless)
 }
