@@ -1,3 +1,5 @@
+import ./signs { Word }
+
 // The signs that are dealt under one rule, with one wording, after one transition.
 fn group(trials: [Trial], rule: Rule, wording: Wording, is_switch: Bool) -> List<Sign> {
   var signs = List<Sign>()
@@ -36,6 +38,22 @@ test "a word that means something speaks of the property that is being sorted" (
 test "MEMO doesn't always go left" {
   memos = left_deck.filter(card => card.transition != :warm_up and card.trial.sign.word == :memo)
   expect memos.any(card => card.trial.accepts(:right))
+}
+
+test "under each rule, every word is timed as often for one tray as for the other" (seed: Int) {
+  timed = deal(seed).chunks(shift_size).list().flat_map(shift => copy shift[1..])
+  for rule in Rule.all {
+    for word in Word.all {
+      trials = timed.filter(trial => trial.rule == rule and trial.sign.word == word)
+      expect 2 * trials.count(trial => trial.accepts(:left)) == trials.size
+    }
+  }
+}
+
+test "a new rule and a repeated one get the same words" (seed: Int, rule: Rule, wording: Wording) {
+  trials = deal(seed)
+  expect group(trials, rule, wording, true).map(sign => sign.word.name).sorted()
+    == group(trials, rule, wording, false).map(sign => sign.word.name).sorted()
 }
 
 test "each shift opens with a meaningless sign" (seed: Int) {
