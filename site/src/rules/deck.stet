@@ -1,7 +1,7 @@
 // The signs of a full session. The deck is balanced as it's made, and dealing only reorders it.
 import random { Rng }
 import ./rota { Call, Transition }
-import ./signs { Ink, Rule, Side, Sign, Trial, Wording, meaningless_words }
+import ./signs { Ink, Rule, Side, Sign, Trial, Word, Wording, meaningless_words }
 
 pub const shift_size = 25
 
@@ -71,17 +71,25 @@ fn full_deck(first_arrow: Side) -> List<Card> {
   var cards = List<Card>()
   for rule in Rule.all {
     cards.push(Card { trial: Trial { rule, sign: signs[Int(rule)] }, transition: :warm_up })
-    for at, sign in signs {
-      // Each rule shares the words out differently, so that none comes to stand for a tray.
-      word = meaningless_words[(at + Int(rule)) % meaningless_words.size]
-      for trial in wordings_of(Trial { rule, sign: Sign { ..sign, word } }) {
-        cards.push(Card { trial, transition: :same_rule })
-        cards.push(Card { trial, transition: :new_rule })
-      }
-    }
+
+    // Reversing the meaningless words takes each to the other tray, so none comes to stand for one.
+    by_tray = signs.map(sign => Trial { rule, sign }).sorted_by(trial => trial.accepts(:right))
+    cards.append(timed_cards(by_tray, meaningless_words, :same_rule))
+    cards.append(timed_cards(by_tray, meaningless_words.reversed(), :new_rule))
   }
 
   cards
+}
+
+// Each trial comes with its own meaningless word, with a helpful one and with a misleading one.
+fn timed_cards(trials: [Trial], words: [Word], transition: Transition) -> List<Card> {
+  var worded = List<Trial>()
+  for at, trial in trials {
+    worded.push(Trial { ..trial, sign: Sign { ..trial.sign, word: words[at] } })
+    for tray in Side.all { worded.push(trial.urging(tray)) }
+  }
+
+  worded.map(trial => Card { trial, transition })
 }
 
 // Each property is split evenly among these, and any two properties agree on half of them.
@@ -92,8 +100,4 @@ fn plain_signs(arrow: Side) -> List<Sign> {
     Sign { word: :form, ink: :blue, position: :left, arrow: arrow.opposite() },
     Sign { word: :queue, ink: :blue, position: :right, arrow },
   ]
-}
-
-fn wordings_of(plain: Trial) -> List<Trial> {
-  [plain, plain.urging(plain.answer()), plain.urging(plain.answer().opposite())]
 }

@@ -1,5 +1,3 @@
-import ./signs { Word }
-
 // The signs that are dealt under one rule, with one wording, after one transition.
 fn group(trials: [Trial], rule: Rule, wording: Wording, is_switch: Bool) -> List<Sign> {
   var signs = List<Sign>()
