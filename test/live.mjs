@@ -1,6 +1,6 @@
 #!/usr/bin/env node
 // Plays the built page on a real clock, for what a page test can't do: there, every press arrives
-// the moment that it's made.
+// the moment that it's made, and the browser refuses very little.
 import assert from "node:assert/strict"
 import { test } from "node:test"
 import { setTimeout as sleep } from "node:timers/promises"
@@ -32,6 +32,22 @@ test("an answer is timed from its sign's frame to its press, however late the pa
     await until(tab, () => document.querySelector(".ledger") !== null)
     assert.deepEqual(await ledgerTimes(tab), await tab.run(() => window.times))
   }))
+
+test("a file that the browser won't open isn't passed off as empty, or as shredded", () =>
+  withPage(refuseFiles, async tab => {
+    const isOwnedUp = () => document.querySelector(".personnel")?.textContent.includes("won’t open")
+    await until(tab, isOwnedUp)
+    await click(tab, "Shred my file")
+    await click(tab, "Shred it")
+    await until(tab, () => document.querySelector("dialog[open]") === null)
+    assert(await tab.run(isOwnedUp))
+  }))
+
+function refuseFiles() {
+  indexedDB.open = () => {
+    throw new DOMException("The disk is busy.", "UnknownError")
+  }
+}
 
 // Runs in the page, as a second stopwatch. It also cuts the waits between signs to a tenth.
 function keepTime() {

@@ -180,6 +180,13 @@ test "a name can be shredded even if its inspection was never saved" {
   expect tab.stored(:local, "name") == `""` and tab.count(css(".personnel")) == 0
 }
 
+test "a name that can't be read is shredded too" {
+  tab = lobby_with([saved_text(steady_filings(1))])
+  tab.store(:local, "name", `"Jo Finch`)
+  shred_file(tab)
+  expect tab.stored(:local, "name") is none
+}
+
 test "a saved inspection with no answers, or impossible times, opens with no verdict" {
   (count, ms) = each((0, 500), (75, -1), (75, Int.max_value()))
   filings = steady_filings(1)[..count].map(filing => Filing { ..filing, ms })
