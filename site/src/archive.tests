@@ -187,6 +187,22 @@ test "a name that can't be read is shredded too" {
   expect tab.stored(:local, "name") is none
 }
 
+test "whatever became of the name, shredding is offered and leaves nothing but the sound setting" {
+  is_retyped = each(false, true)
+  tab = lobby_with(if is_retyped { [saved_text(steady_filings(1))] } else { [] })
+  tab.store(:local, "sound", "false")
+  tab.store(:local, "name", each(`"Jo Finch`, `{"first":"Jo"}`, `"Jo Finch"`))
+  if is_retyped {
+    tab.click("Habitual Reader")
+    tab.type("Your name", "Al")
+    tab.click("Back to the lobby")
+  }
+
+  tab.set_storage_full(each(false, true))
+  shred_file(tab)
+  expect tab.stored_keys(:local) == ["sound"] and tab.count(css(".personnel")) == 0
+}
+
 test "a saved inspection with no answers, or impossible times, opens with no verdict" {
   (count, ms) = each((0, 500), (75, -1), (75, Int.max_value()))
   filings = steady_filings(1)[..count].map(filing => Filing { ..filing, ms })
