@@ -48,7 +48,7 @@ test "two tabs share one file, which is shredded only after asking" {
   first.click("Shred it")
   wait(1s)
   expect open_tab("/").count(css(".personnel")) == 0
-  expect first.stored(:local, "name") == `""`
+  expect first.stored(:local, "name") is none
 }
 
 test "an inspection is kept from its last answer, without waiting for the stamp" {
@@ -177,7 +177,7 @@ test "a name can be shredded even if its inspection was never saved" {
   tab = open_tab("/")
   tab.store(:local, "name", `"Jo Finch"`)
   shred_file(tab)
-  expect tab.stored(:local, "name") == `""` and tab.count(css(".personnel")) == 0
+  expect tab.stored(:local, "name") is none and tab.count(css(".personnel")) == 0
 }
 
 test "a name that can't be read is shredded too" {

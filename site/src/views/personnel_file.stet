@@ -68,6 +68,11 @@ pub view PersonnelFile(inspections: List<Inspection>) {
       unread = archive.unreadable_count.with_noun("saved inspection", "saved inspections")
       <p class="note">"This leaves out {unread} that the Ministry can’t read."</p>
     }
+    if archive.is_unavailable {
+      <p class="note">
+        "This browser won’t open its saved inspections, so some may be neither listed nor shredded."
+      </p>
+    }
     <p><button class="small" on.click={await ask_to_shred()}>"Shred my file"</button></p>
   </section>
 }
