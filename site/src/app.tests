@@ -27,6 +27,25 @@ test "the whole desk is in view, and the sign hangs on the side that it should" 
   expect sign.y + sign.height < tray.y and tray.y + tray.height <= F64(height)
 }
 
+test "a notice doesn't lie over a tray while a sign is up" {
+  tab = open_tab("/")
+  tab.resize(844, 390)
+  tab.set_storage_full(true)
+  tab.click("Begin inspection")
+  tab.click("Mute")
+  expect tab.is_visible(css("#notices"))
+  tab.click("Ready")
+  _ = next_sign(tab)
+  tray = tab.bounding_box(css(".tray-left"))
+  expect tab.bounding_boxes(css(".tray-left, #notices")).filter(box => box.overlaps(tray)) == [tray]
+}
+
+test "the desk fits a phone that's held sideways" {
+  tab = player.seated()
+  tab.resize(800, 300)
+  expect tab.bounding_box(css(".desk")).height <= 300.0
+}
+
 test "the report and the personnel file fit a phone" {
   set_time_limit(3m)
   tab = player.seated()
