@@ -14,7 +14,7 @@ test "the lobby explains each rule by a misleading sign" {
 }
 
 test "the whole desk is in view, and the sign hangs on the side that it should" {
-  (width, height) = each((360, 640), (800, 360), (1280, 800))
+  (width, height) = each((320, 480), (360, 640), (568, 270), (800, 300), (800, 360), (1280, 800))
   tab = open_tab("/")
   tab.resize(width, height)
   tab.click("Start with training")
@@ -25,6 +25,10 @@ test "the whole desk is in view, and the sign hangs on the side that it should" 
   (sign, tray) = (tab.bounding_box(css(".plate")), tab.bounding_box(css(".tray-left")))
   expect sign.x >= 0.0 and sign.x + sign.width < F64(width) / 2.0
   expect sign.y + sign.height < tray.y and tray.y + tray.height <= F64(height)
+  for box in tab.bounding_boxes(css(".desk button, .rule, .plate")) {
+    expect box.x >= 0.0 and box.x + box.width <= F64(width)
+    expect box.y >= 0.0 and box.y + box.height <= F64(height)
+  }
 }
 
 test "a notice doesn't lie over a tray while a sign is up" {

@@ -125,6 +125,23 @@ test "with a full store, a certificate comes with a warning, and is saved along 
   expect text_of(other, ".personnel tbody button") == "Incurable Reader | Occasional Glancer"
 }
 
+test "no message shows while signs are being timed, and a warning is back at the next break" {
+  tab = lobby_with([saved_text(steady_filings(1))])
+  tab.set_storage_full(true)
+  tab.click("Habitual Reader")
+  tab.type("Your name", "Jo")
+  tab.click("Copy result")
+  tab.click("Inspect again")
+  expect tab.screen().contains("couldn't be saved") and tab.screen().contains("has been copied")
+
+  tab.click("Ready")
+  expect tab.texts(css("body")) == tab.texts(css(".desk"))
+  _ = player.next_sign(tab)
+  expect tab.texts(css("body")) == tab.texts(css(".desk"))
+  tab.press("escape")
+  expect tab.screen().contains("couldn't be saved")
+}
+
 test "a file can be shredded while the store is full, with a name that was saved or wasn't" {
   is_name_saved = each(true, false)
   tab = lobby_with([saved_text(steady_filings(1))])
