@@ -74,6 +74,9 @@ h1, h2, h3, p, ul, dl, dd, figure { margin: 0 }
 .ink-red { color: var(--red) }
 .ink-blue { color: var(--blue) }
 
+/* A message would cover the trays, and be read, so it waits for the next break. */
+body:has(.desk.running) :is(#notices, .messages) { display: none !important }
+
 @media (prefers-reduced-motion: reduce) {
   *, ::before, ::after { animation: none !important; transition: none !important }
 }

@@ -24,6 +24,6 @@ view Page() {
       :report(inspection) => <Report inspection={inspection}/>
     }
     <dialog.ConfirmDialog/>
-    <toasts.ToastList/>
+    <toasts.ToastList class="messages"/>
   </main>
 }

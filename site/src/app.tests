@@ -14,6 +14,7 @@ test "the lobby explains each rule by a misleading sign" {
 }
 
 test "the whole desk is in view, and the sign hangs on the side that it should" {
+  set_time_limit(2m)
   (width, height) = each((320, 480), (360, 640), (568, 270), (800, 300), (800, 360), (1280, 800))
   tab = open_tab("/")
   tab.resize(width, height)

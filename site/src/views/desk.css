@@ -84,3 +84,10 @@ h1 { font-family: var(--font-sans) }
   .punches { gap: 0 }
   .room { margin-top: 3dvh }
 }
+
+/* A phone that's held sideways has no height to spare. */
+@media (max-height: 24rem) {
+  .desk { grid-template-rows: auto auto auto 1fr auto }
+  .orders { padding-top: 2px }
+  .room { margin-block: 0 }
+}
