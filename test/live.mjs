@@ -43,6 +43,19 @@ test("a file that the browser won't open isn't passed off as empty, or as shredd
     assert(await tab.run(isOwnedUp))
   }))
 
+test("an answer counts even if the browser refuses to make a sound", () =>
+  withPage(refuseSound, async tab => {
+    await startTraining(tab)
+    await press(tab, "f")
+    assert.deepEqual(await texts(tab, ".tally, #notices [role=alert]"), ["1 / 12"])
+  }))
+
+function refuseSound() {
+  window.AudioContext = function () {
+    throw new DOMException("There's no audio device.", "NotSupportedError")
+  }
+}
+
 function refuseFiles() {
   indexedDB.open = () => {
     throw new DOMException("The disk is busy.", "UnknownError")
@@ -76,6 +89,12 @@ function keepTime() {
   }
 
   for (const name of ["keydown", "pointerdown"]) window.addEventListener(name, stop, true)
+}
+
+async function startTraining(tab) {
+  await click(tab, "Start with training")
+  await click(tab, "Ready")
+  await nextSign(tab)
 }
 
 async function ledgerTimes(tab) {
