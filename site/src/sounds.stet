@@ -13,8 +13,12 @@ pub fn toggle() { @setting.set(not @is_on) }
 pub fn stamp(is_right: Bool) {
   if not @is_on { return }
 
-  // A browser allows sound only after a press, so this is made for the first answer.
-  if @audio is none and window.supports("AudioContext") { @audio = AudioContext() }
+  // A browser allows sound only after a press, so this is made for the first answer. If it's
+  // refused, a panic would undo that answer.
+  if @audio is none and window.supports("AudioContext") {
+    @audio = AudioContext() catch _ { return }
+  }
+
   context = @audio else return
   (pitch, loudness, seconds) = if is_right { (220.0, 0.35, 0.12) } else { (130.0, 0.1, 0.4) }
   (start, end) = (context.current_time, context.current_time + seconds)
