@@ -75,7 +75,7 @@ h1, h2, h3, p, ul, dl, dd, figure { margin: 0 }
 .ink-blue { color: var(--blue) }
 
 /* A message would cover the trays, and be read, so it waits for the next break. */
-body:has(.desk.running) :is(#notices, .messages) { display: none !important }
+.running .messages, .running ~ #notices { display: none !important }
 
 @media (prefers-reduced-motion: reduce) {
   *, ::before, ::after { animation: none !important; transition: none !important }

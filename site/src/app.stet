@@ -17,7 +17,12 @@ claim before archive.shred() { dialog.confirm returned true }
 // The tabindex keeps the focus inside the page. A key that's pressed while nothing has the focus
 // comes as a copy, which has lost the time of the press.
 view Page() {
-  <main class="light" tabindex="-1" on.keydown={keys.press(event)}>
+  <main
+    class="light"
+    class.running={office.sitting?.is_running() else false}
+    tabindex="-1"
+    on.keydown={keys.press(event)}
+  >
     match office.screen {
       :lobby => <Lobby/>
       :desk(sitting) => <Desk sitting={sitting}/>

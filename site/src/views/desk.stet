@@ -17,7 +17,7 @@ pub view Desk(sitting: Session) {
   trial = sitting.trial()
   is_sign_up = sitting.phase is :showing(_) | :stamping
 
-  <div class="desk" class.running={sitting.is_running()}>
+  <div class="desk">
     <Progress sitting={sitting}/>
     <div class="orders">
       <Supervisor mood={mood_after(sitting.stamped())}/>
