@@ -50,6 +50,48 @@ test("an answer counts even if the browser refuses to make a sound", () =>
     assert.deepEqual(await texts(tab, ".tally, #notices [role=alert]"), ["1 / 12"])
   }))
 
+test("a right answer thumps, a wrong one buzzes, and a muted one is silent", () =>
+  withPage(listen, async tab => {
+    // The first three signs go left, right and left.
+    await startTraining(tab)
+    await press(tab, "f")
+    await nextSign(tab)
+    await press(tab, "f")
+    await nextSign(tab)
+    await click(tab, "Mute")
+    await press(tab, "f")
+    assert.deepEqual(await texts(tab, ".tally"), ["3 / 12"])
+    assert.deepEqual(await tab.run(() => window.tones), ["triangle", "sawtooth"])
+  }))
+
+test("a page that's hidden is paused, even if it keeps the focus", () =>
+  withPage(() => {}, async tab => {
+    await startTraining(tab)
+    await tab.run(() => {
+      Object.defineProperties(document, { hidden: { value: true }, visibilityState: { value: "hidden" } })
+      document.dispatchEvent(new Event("visibilitychange", { bubbles: true }))
+    })
+
+    await until(tab, () => document.querySelector(".interval h2")?.textContent === "Paused")
+  }))
+
+// Runs in the page, and notes each tone that has a path to the speakers.
+function listen() {
+  const { connect } = AudioNode.prototype
+  const { start } = OscillatorNode.prototype
+  const isHeard = node => node instanceof AudioDestinationNode || (node.next && isHeard(node.next))
+  window.tones = []
+  AudioNode.prototype.connect = function (next) {
+    this.next = next
+    return connect.call(this, next)
+  }
+
+  OscillatorNode.prototype.start = function (time) {
+    if (isHeard(this)) window.tones.push(this.type)
+    start.call(this, time)
+  }
+}
+
 function refuseSound() {
   window.AudioContext = function () {
     throw new DOMException("There's no audio device.", "NotSupportedError")

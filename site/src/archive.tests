@@ -258,3 +258,19 @@ test "each delay is shown with its own margin, and each rule with its own delays
     "Reading delay: +50 ms (±60). Switching delay: +130 ms (±49)."
   )
 }
+
+test "a printout has the certificate, with all of a long name, and nothing else" {
+  set_time_limit(2m)
+  tab = lobby_with([saved_text(steady_filings(1))])
+  tab.click("Habitual Reader")
+  tab.type("Your name", "Maximiliana Featherstonehaugh Jr")
+  tab.click("Copy result")
+
+  // This much fits on both A4 and Letter paper.
+  tab.resize(710, 970)
+  tab.set_printing(true)
+  expect tab.texts(css("body")) == tab.texts(css(".certificate"))
+  expect text_of(tab, ".delay") == "+80 ms | +130 ms"
+  expect tab.bounding_box(css(".report")).height <= 970.0
+  expect not tab.overflows_horizontally(css(".bearer input"))
+}
