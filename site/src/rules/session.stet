@@ -128,6 +128,9 @@ pub fn Session.show(edit self, now_ms: Int) {
   claim @phase == if old @phase is :briefing { Phase.showing(now_ms) } else { old @phase }
   claim @filings == old @filings
 
+  // A sign comes under the rule that was announced for it.
+  claim @trial() == old @trial()
+
   if @phase is :briefing { @phase = :showing(now_ms) }
 }
 
@@ -140,6 +143,9 @@ pub fn Session.file(edit self, tray: Side, pressed_ms: Int) -> Filing? {
       @filings == old @filings + [filing] and filing.trial == old @trial() and filing.tray == tray
     none => identical(self, old self)
   }
+
+  // Its stamp is shown on the same sign, under the same rule.
+  claim @trial() == old @trial()
 
   // It's timed from the moment that its sign was shown.
   claim if old @phase is :showing(shown_ms) and result is some(filing) {
