@@ -4,20 +4,30 @@ You're an inspector at the Ministry of Signs. File each sign left or right by it
 
 Press **←** or **F** for the left tray, and **→** or **J** for the right, or tap the trays. Red ink goes left, and blue goes right. **Esc** pauses, and **Space** goes on. There's a short training. An inspection is kept in your browser from its last answer. An unfinished one isn't, so the browser is told to ask before you reload or leave, though a phone may not.
 
-If the browser's store is full, you still get your certificate, with a warning that it wasn't saved. It's saved along with the next one, if there's room by then and the page is still open. A saved inspection that can't be read is left out of the personnel file, which says so, and is kept until you shred the file.
+If the browser's store is full, you still get your certificate, with a warning that it wasn't saved, which is hidden during a shift. It's saved along with the next one, if there's room by then and the page is still open. A saved inspection that can't be read is left out of the personnel file, which says so, and is kept until you shred the file. The file also says if the browser won't open it.
 
 The page is HTML and SVG, written in Stet. Stet's pages are experimental, and this one has only been tried in Chromium. These commands need Node 22.15 or later, and some tests need Chromium.
 
     stet run --watch      # serves the page
     stet prove            # proves its claims
-    stet test --scripts   # runs its tests, and test/pixels.mjs
+    stet test --scripts   # runs its tests, and the scripts in test/
     stet release          # writes the site to site/dist
+
+## Questions for the owner
+
+The spec leaves these open.
+
+1. **Should the margin allow for uneven spread?** It assumes that times vary as much in one group as in another, and then holds the true delay in 19 sessions of 20. For a made-up inspector who's much more erratic on misleading signs, it holds the reading delay in about 18. Using each group's own spread would mend that, with a margin that's wider and less steady.
+2. **Should a rank need a delay that's more than chance?** It ignores the margin, so an "Incurable Reader" may have "this could be chance" on the same certificate.
+3. **Should each certificate keep its own name?** A browser has one name and one file. If two people share it, a new name goes on the old certificates too, and their delays are averaged together.
+4. **Should an unfinished inspection outlast a reload?** It could come back as a pause, but might then be finished days later.
+5. **Are the limits right?** 150 to 4,000 ms, and 54 valid answers, were chosen by judgment and haven't been tried on real players. The answer after a mistake counts too, though many studies leave it out.
 
 ## How it measures
 
-A session has three shifts, each of one warm-up sign and 24 timed ones. The 72 timed signs fall into 18 groups of four: three rules, times three kinds of word (helpful, meaningless, misleading), times whether the rule has just changed. Every group has the same four mixes of ink, position and arrow.
+A session has three shifts, each of one warm-up sign and 24 timed ones. The 72 timed signs fall into 18 groups of four: three rules, times three kinds of word (helpful, meaningless, misleading), times whether the rule has just changed. Every group has the same four mixes of ink, position and arrow, and under each rule a word goes as often to one tray as to the other.
 
-- The rule shows for 450 ms before every sign, whether or not it has changed. An answer is timed from the frame that draws its sign.
+- The rule shows for 450 ms before every sign, whether or not it has changed. An answer is timed from the frame that draws its sign to the moment that the key or the finger goes down. A press from before that frame is ignored.
 - An answer is **valid** if it's right, isn't the first after a break or a pause, and takes from 150 to 4,000 ms. The session pauses if the tab is hidden or the window loses the focus.
 - The **reading delay** is the average of the misleading groups, less that of the helpful ones. The **switching delay** is the same for a new rule against a repeated one. Each group has equal weight, so that uneven mistakes don't leak one delay into the other.
 - Each delay has a **margin** of two standard errors. One session is a small sample, and the certificate says when a delay could be chance. The personnel file averages your certificates, which narrows the margin. The rank is a joke, and ignores the margin.
@@ -27,30 +37,33 @@ A session has three shifts, each of one warm-up sign and 24 timed ones. The 72 t
 These are proved, for every call that returns:
 
 - **Every sign has exactly one right answer under a rule,** and only the property that the rule names decides it. Red ink goes left and blue right, and a position or an arrow goes to its own side. A word is helpful if it names the right tray, by side or by color, and misleading if it names the other (`signs.stet`). How a sign is drawn is only tested.
-- **A full session has equal numbers of helpful and misleading signs for each rule:** eight of each, however it's shuffled (`deck.stet`). The build counts the two fixed decks, and the proof carries that count through the deal. That the page plays the whole deal is only tested.
-- **No sign is skipped or filed twice,** each is judged by the rule that it was dealt with, and an answer is taken just when a sign is showing. Neither the deal nor an answer changes during a session (`session.stet`).
-- **An answer's time runs from when its sign was shown to when it was filed** (`session.stet`). The page supplies those two moments, and that's only tested.
+- **A full session has equal numbers of helpful and misleading signs for each rule:** eight of each, however it's shuffled (`deck.stet`). The build counts the two fixed decks, and the proof carries that count through the deal. That the page plays the whole deal, and that none of those signs opens a shift, are only tested.
+- **No sign is skipped or filed twice,** each is announced and judged by the rule that it was dealt with, and an answer is taken just when a sign is showing and the press wasn't made before it. Neither the deal nor an answer changes during a session (`session.stet`).
+- **An answer's time runs from when its sign was shown to the press,** and is never negative (`session.stet`). The page supplies those two moments, and that's only tested.
 - **A sign that was seen before a pause is never valid.** An answer is a warm-up exactly when a break or a pause held its sign up. Any other is marked as a new rule or the same one by the sign just before it, even if that was misfiled (`session.stet`). That the page pauses when it should is only tested.
 - **Wrong answers are excluded from the timing,** and so are warm-ups and answers that are too quick or too slow. The outcome is the same as if they were struck from the list (`verdicts.stet`).
 - **Too few valid answers produce no verdict.** There's a verdict exactly when at least 54 answers are valid and each of the 18 groups has one, and the reason for a refusal is true. A valid answer belongs to the group of its own rule, word and switch, and to no other (`verdicts.stet`, `samples.stet`, `filings.stet`). The sums that are done on the groups are only tested.
-- **Every deal's seed is a random number, and the file is shredded only after a yes** (`app.stet`). These two cover every call of `deal` and `shred`, and rest on Stet's experimental model of a page. That the seed mixes the signs well is only tested.
+- **Every deal's seed is a random number, and the file is shredded only after a yes** (`app.stet`). These two cover every call of `deal` and `shred`, and rest on Stet's experimental model of a page. That the seed mixes the signs well, that the yes was to the right question, and that no other code erases an inspection are only tested.
 
 One rule is checked on every deal, which would panic otherwise: the deck has a sign for each rule and switch that the supervisor calls.
 
 These are only tested:
 
 - Dealing and measuring always finish, without a panic.
-- The 18 groups hold the same four signs. Each inspection has a new order, and a sign's place in it gives away neither its rule nor its tray, nor a timed sign's kind of word.
+- The 18 groups hold the same four mixes, and no word favors a tray. Each inspection has a new order, and a sign's place in it gives away neither its rule nor its tray, nor a timed sign's kind of word.
 - The delays, margins and averages are right. A made-up inspector's known delays are recovered exactly, wherever the mistakes fall, and an erratic one's match a second way of doing the sums (`auditor.tests`).
 - The page draws the rule and the sign that it judges by, times answers correctly, and shows the right figures, plots and tables. The page tests play whole sessions from the markup.
+- A press that reaches the page late is still timed from when it was made. test/live.mjs plays the built page on a real clock, with keys, clicks and taps.
+- The desk fits windows down to 320 by 480 and 568 by 270, and no message covers it during a shift. A printout has the certificate alone.
+- Each answer starts the right tone, unless it's muted, and counts even if the browser refuses sound.
 - A sign's color, side and arrow look as they should. test/pixels.mjs reads them from screenshots of the 12 training signs, on a desktop and on a phone in dark mode.
 - The rule shows for its 450 ms, and Esc, the Pause button, hiding the tab and losing the focus each pause the session.
-- What's saved and shredded, including with a full store, an inspection that can't be read, or two tabs.
+- What's saved and shredded, including with a full store, a store that won't open, an inspection or a name that can't be read, or two tabs. A reload asks first just when answers would be lost.
 
-No test hears the sounds, checks the printout, or hides the page without its also losing the focus. The limits above were chosen by judgment, and haven't been tried on real players.
+Nobody has listened to the sounds, or tried a screen reader. On a narrow phone's screen, a long name is cut short on the certificate.
 
 ## The code
 
 In site/src, rules/ has the plain functions and their claims, and views/ has what's drawn. office.stet holds the session and its clock, and archive.stet holds what's saved.
 
-It uses Stet's look, icons, data_table, dialog, toasts and shortcuts. From shortcuts it leaves the palette, the help sheet and the key caps, since the keys are painted on the trays. The card between shifts isn't a dialog, because the rule and the trays have to stay in plain view around it.
+It uses Stet's look, icons, data_table, dialog, toasts and shortcuts. From shortcuts it leaves the palette, the help sheet and the key caps, since the keys are painted on the trays. The card between shifts isn't a dialog, because the rule and the trays should stay in view around it. In a very short window it overlaps them.

@@ -62,7 +62,8 @@ pub fn average_ms(samples: [Sample], is_chosen: fn(Group) -> Bool) -> Int {
 }
 
 // Twice the standard error of the difference between two halves of the compared groups. Chance
-// alone moves that difference further in about one session out of twenty.
+// alone moves that difference further in about one session out of twenty, if the times vary as much
+// in one group as in another.
 pub fn margin_ms(samples: [Sample], is_compared: fn(Group) -> Bool) -> Int {
   compared = samples.filter(sample => is_compared(sample.group))
   weight = 2.0 / F64(compared.size)
