@@ -193,6 +193,18 @@ test "Space starts the shift, as the card says, even after a click elsewhere" {
   expect tab.count(css(".plate")) == 1
 }
 
+// Otherwise a key would lose the time of its press, as test/live.mjs measures.
+test "the page has the focus during a shift, whatever was clicked before it" {
+  tab = open_tab("/")
+  tab.set_storage_full(true)
+  tab.click("Begin inspection")
+  tab.click("Mute")
+  tab.click(css(each("#notices button", ".tray-left", ".remark", ".interval h2")))
+  tab.press("space")
+  _ = next_sign(tab)
+  expect tab.count(css("main:focus-within")) == 1
+}
+
 test "Space on the Leave button leaves" {
   tab = open_tab("/")
   tab.click("Begin inspection")
