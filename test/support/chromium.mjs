@@ -23,8 +23,8 @@ export async function withPage(prepare, use) {
     await send("Page.navigate", { url: `http://127.0.0.1:${server.address().port}/` })
     await use({ send, run: (code, ...values) => run(send, code, values) })
   } finally {
-    await browser.close()
     server.close()
+    await browser.close()
   }
 }
 
@@ -51,9 +51,12 @@ function launch() {
 
   // Chromium's own sandbox doesn't run as root.
   if (process.getuid?.() === 0) flags.push("--no-sandbox")
-  const stdio = ["ignore", "ignore", "ignore", "pipe", "pipe"]
+  const stdio = ["ignore", "ignore", "pipe", "pipe", "pipe"]
   const child = spawn(process.env.CHROME_PATH || "chromium", flags, { stdio, timeout: 180_000 })
-  const ended = once(child, "exit")
+
+  // Its helpers write to the profile too, and share its stderr. That closes when the last has ended.
+  child.stderr.resume()
+  const ended = once(child, "close")
 
   const waiting = []
   let unread = ""
@@ -73,7 +76,7 @@ function launch() {
   async function close() {
     child.kill()
     await ended
-    rmSync(profile, { recursive: true, force: true, maxRetries: 10 })
+    rmSync(profile, { recursive: true, force: true })
   }
 
   return { send, close }
