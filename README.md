@@ -2,7 +2,7 @@
 
 You're an inspector at the Ministry of Signs. File each sign left or right by its **ink**, its **position** or its **arrow**, whichever the supervisor's board says, while its word insists otherwise. After 75 signs, or about two minutes, a certificate separates the delay that reading cost you from the delay that switching rules did.
 
-Press **←** or **F** for the left tray, and **→** or **J** for the right, or tap the trays. Red ink goes left, and blue goes right. **Esc** pauses, and **Space** goes on. There's a short training. An inspection is kept in your browser from its last answer. An unfinished one isn't, so the browser is told to ask before you reload or leave, though a phone may not.
+Press **←** or **F** for the left tray, and **→** or **J** for the right, or tap the trays. Red ink goes left, and blue goes right. **Esc** pauses, and **Space** goes on. There's a short training. An inspection is kept in your browser from its last answer. An unfinished one doesn't outlast a reload, so the browser is told to ask before you reload or leave, though a phone may not.
 
 If the browser's store is full, you still get your certificate, with a warning that it wasn't saved, which is hidden during a shift. It's saved along with the next one, if there's room by then and the page is still open. A saved inspection that can't be read is left out of the personnel file, which says so, and is kept until you shred the file. The file also says if the browser won't open it.
 
@@ -13,24 +13,25 @@ The page is HTML and SVG, written in Stet. Stet's pages are experimental, and th
     stet test --scripts   # runs its tests, and the scripts in test/
     stet release          # writes the site to site/dist
 
-## Questions for the owner
+## Names
 
-The spec leaves these open.
-
-1. **Should the margin allow for uneven spread?** It assumes that times vary as much in one group as in another, and then holds the true delay in 19 sessions of 20. For a made-up inspector who's much more erratic on misleading signs, it holds the reading delay in about 18. Using each group's own spread would mend that, with a margin that's wider and less steady.
-2. **Should a rank need a delay that's more than chance?** It ignores the margin, so an "Incurable Reader" may have "this could be chance" on the same certificate.
-3. **Should each certificate keep its own name?** A browser has one name and one file. If two people share it, a new name goes on the old certificates too, and their delays are averaged together.
-4. **Should an unfinished inspection outlast a reload?** It could come back as a pause, but might then be finished days later.
-5. **Are the limits right?** 150 to 4,000 ms, and 54 valid answers, were chosen by judgment and haven't been tried on real players. The answer after a mistake counts too, though many studies leave it out.
+- Each certificate has its own name, of up to 32 characters, which is saved with it. Typing on one changes that one alone. All of a name can be read on a phone 320 pixels wide, and on the printout.
+- A new certificate starts with the name that the newest earlier one has at that moment, or blank if there's none. A notice of no verdict has no name.
+- The personnel file shows the name on each certificate's line. It gives one average for each name that has two or more certificates, headed by that name as its newest certificate spells it.
+- Names that differ only in capitals, or in spaces at their ends, are the same. Blank names count together, as "Unnamed".
+- A certificate that was saved when a browser had just one name keeps that name until it's typed on.
+- Shredding erases every name and every inspection.
 
 ## How it measures
 
 A session has three shifts, each of one warm-up sign and 24 timed ones. The 72 timed signs fall into 18 groups of four: three rules, times three kinds of word (helpful, meaningless, misleading), times whether the rule has just changed. Every group has the same four mixes of ink, position and arrow, and under each rule a word goes as often to one tray as to the other.
 
 - The rule shows for 450 ms before every sign, whether or not it has changed. An answer is timed from the frame that draws its sign to the moment that the key or the finger goes down. A press from before that frame is ignored.
-- An answer is **valid** if it's right, isn't the first after a break or a pause, and takes from 150 to 4,000 ms. The session pauses if the tab is hidden or the window loses the focus.
+- An answer is **valid** if it's right, isn't the first after a break or a pause, and takes from 150 to 4,000 ms. The answer after a mistake counts like any other, and a verdict needs 54 valid answers. The session pauses if the tab is hidden or the window loses the focus.
 - The **reading delay** is the average of the misleading groups, less that of the helpful ones. The **switching delay** is the same for a new rule against a repeated one. Each group has equal weight, so that uneven mistakes don't leak one delay into the other.
-- Each delay has a **margin** of two standard errors. One session is a small sample, and the certificate says when a delay could be chance. The personnel file averages your certificates, which narrows the margin. The rank is a joke, and ignores the margin.
+- Each delay has a **margin** of two standard errors. Each compared group brings its own sample variance (with n − 1), divided by its own number of valid answers. A group with just one uses the variance pooled over all 18. Margins are worked out from the answers, for saved inspections too, and averaging certificates narrows them.
+- A delay **could be chance** when, as shown and without its sign, it's no more than its margin as shown. The certificate then says so.
+- The **rank** is chosen by the reading delay alone. It's marked **provisional** exactly when that delay could be chance: on the certificate, the printout, the copied result and the personnel file.
 
 ## The rules that it keeps
 
@@ -66,4 +67,4 @@ Nobody has listened to the sounds, or tried a screen reader. On a narrow phone's
 
 In site/src, rules/ has the plain functions and their claims, and views/ has what's drawn. office.stet holds the session and its clock, and archive.stet holds what's saved.
 
-It uses Stet's look, icons, data_table, dialog, toasts and shortcuts. From shortcuts it leaves the palette, the help sheet and the key caps, since the keys are painted on the trays. The card between shifts isn't a dialog, because the rule and the trays should stay in view around it. In a very short window it overlaps them.
+It uses Stet's look, icons, data_table, dialog, toasts and shortcuts. From shortcuts it leaves the palette, the help sheet and the key caps, since the keys are painted on the trays. The card between shifts isn't a dialog, because the rule and the trays should stay in view around it. In a very short window it may overlap them.
