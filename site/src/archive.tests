@@ -33,6 +33,36 @@ test "the personnel file lists every inspection, and averages just the certifica
   expect tab.value("Your name") == "Jo Finch" and tab.is_visible("Ministry of Signs · Mar 1, 2027")
 }
 
+// Opens the inspection on a line of the personnel file, where the newest is line 1.
+fn open_line(tab: BrowserTab, line: Int) {
+  tab.click(css(".personnel tbody tr:nth-child({line}) button"))
+}
+
+// The name that each line opens with, newest first. A notice has no field for one.
+fn opened_names(tab: BrowserTab) -> List<Text?> {
+  List.filled_by(tab.count(css(".personnel tbody tr")), at => {
+    open_line(tab, at + 1)
+    shown: Text? = if tab.count(role(:field)) > 0 { tab.value("Your name") } else { none }
+    tab.click("Back to the lobby")
+    shown
+  })
+}
+
+test "a second player takes over neither the first one's certificate nor their average" {
+  set_time_limit(3m)
+  tab = seated()
+  _ = play(tab, reading_ms: 20)
+  tab.type("Your name", "North")
+  sit_again(tab)
+  _ = play(tab, reading_ms: 200)
+  expect tab.value("Your name") == "North"
+  tab.type("Your name", "South")
+
+  tab.reload()
+  expect opened_names(tab) == ["South", "North"]
+  expect text_of(tab, ".delay") == ""
+}
+
 test "two tabs share one file, which is shredded only after asking" {
   set_time_limit(2m)
   (first, second) = (seated(), seated())
