@@ -1,4 +1,5 @@
 import json
+import random
 import test_tabs { BrowserTab, css, open_tab, role, wait }
 import ./player { play, play_to, seated, text_of }
 import ./rules/filings { Filing }
@@ -119,8 +120,12 @@ test "a reload asks nothing in training, or once the answers have been given up"
   expect tab.browser_messages().is_empty() and tab.count(css(".personnel")) == 0
 }
 
+// An inspection as it was saved when a browser had just one name.
+data OldInspection { finished_at: Moment, filings: List<Filing> }
+OldInspection is json.Json
+
 fn saved_text(filings: [Filing]) -> Text {
-  json.encode(Inspection { finished_at: Clock.now(), filings })
+  json.encode(OldInspection { finished_at: Clock.now(), filings })
 }
 
 // Opens the lobby in a browser that has these texts as its saved inspections.
@@ -135,6 +140,59 @@ fn shred_file(tab: BrowserTab) {
   tab.click("Shred my file")
   tab.click("Shred it")
   wait(1s)
+}
+
+table Signature | typed: Str | person: Str {
+  north         | "North"    | "north"
+  north_padded  | " nORTH  " | "north"
+  north_split   | "Nor th"   | "nor th"
+  emile         | "Émile"    | "émile"
+  emile_lower   | "émile"    | "émile"
+  empty         | ""         | "nobody"
+  spaces        | "  "       | "nobody"
+}
+
+// The reading delays on a file's lines. No two sets of them have the same average.
+const line_delays: List<Int> = [0, 24, 120, 600]
+
+fn expected_averages(signatures: [Signature]) -> List<Text> {
+  var delays = Map<Text, List<Int>>()
+  for at, signature in signatures {
+    delays.get_or_insert(signature.person, []).push(line_delays[at])
+  }
+
+  delays.values().filter(own => own.size >= 2).map(own => "+{own.sum() / own.size} ms")
+}
+
+test "whoever signs whichever certificate, no other name or answer changes, and no average is mixed" {
+  set_time_limit(3m)
+  var rng = random.new(each(1..=3))
+  originals = List.filled_by(4, at => {
+    OldInspection {
+      finished_at: Clock.now() - at * 1h,
+      filings: steady_filings(at, reading_ms: line_delays[at]),
+    }
+  })
+
+  tabs = [lobby_with(originals.map(original => json.encode(original))), open_tab("/")]
+  tabs[0].store(:local, "name", `"North"`)
+  var signatures = List.filled(4, Signature.north)
+  for _ in 0..8 {
+    (tab, at) = (tabs[rng.below(2)], rng.below(4))
+    signatures[at] = Signature.all[rng.below(Signature.all.size)]
+    open_line(tab, at + 1)
+    tab.type("Your name", signatures[at].typed)
+    if rng.below(2) == 0 { tab.reload() } else { tab.click("Back to the lobby") }
+
+    reader = tabs[rng.below(2)]
+    expect opened_names(reader) == signatures.map(signature => some("{signature.typed}"))
+    expect reader.texts(css(".delays > :first-child .delay")) == expected_averages(signatures)
+  }
+
+  for at, original in originals {
+    text = tabs[0].stored_file("inspections/{at}")?.text() else panic("nothing was shredded")
+    expect json.try_decode<OldInspection>(text) == original
+  }
 }
 
 test "with a full store, a certificate comes with a warning, and is saved along with the next" {
