@@ -26,7 +26,7 @@ view Page() {
     match office.screen {
       :lobby => <Lobby/>
       :desk(sitting) => <Desk sitting={sitting}/>
-      :report(inspection) => <Report inspection={inspection}/>
+      :report(entry) => <Report id={entry.id} inspection={entry.inspection}/>
     }
     <dialog.ConfirmDialog/>
     <toasts.ToastList class="messages"/>

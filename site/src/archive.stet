@@ -1,30 +1,46 @@
-// What this browser remembers: the inspector's name, and their finished inspections.
+// What this browser remembers: finished inspections, and the names on their certificates.
 import page
 import storage
 import ./rules/careers { Inspection }
 
-live saved = storage.records<Inspection>("inspections")
-live saved_name = storage.slot<Text>("name", "")
+pub data Entry { id: Text, inspection: Inspection }
 
-pub live name = @saved_name.value
-pub live inspections = @saved.all.values().sorted_by(inspection => inspection.finished_at)
+live saved = storage.records<Inspection>("inspections")
+
+// A browser used to have one name for all its certificates. Nothing sets it now.
+live saved_name = storage.slot<Text>("name", "")
+pub live shared_name = @saved_name.value
+
+// The newest comes first.
+pub live entries = @saved.all
+  .map((id, inspection) => Entry { id, inspection })
+  .sorted_by(entry => entry.inspection.finished_at)
+  .reversed()
+
+pub live certificates = @entries.filter_map(entry => entry.inspection.certificate(@shared_name))
 pub live unreadable_count = @saved.unreadable.size
 pub live is_unavailable = @saved.is_unavailable
 
-live has_name = not @name.is_empty() or @saved_name.is_unreadable
-live may_have_inspections = not @inspections.is_empty() or @unreadable_count > 0 or @is_unavailable
+live has_name = not @shared_name.is_empty() or @saved_name.is_unreadable
+live may_have_inspections = not @entries.is_empty() or @unreadable_count > 0 or @is_unavailable
 pub live is_empty = not @has_name and not @may_have_inspections
 
-pub fn rename(to: Str) { @saved_name.set(to) }
+pub fn name_on(id: Str) -> Text? { @saved.all.get(id)?.bearer(@shared_name) }
 
-pub fn keep(inspection: Inspection) { @saved.set(page.uuid(), inspection) }
+// Returns false if the certificate has been shredded.
+pub fn rename(id: Str, to: Str) -> Bool { @saved.change(id, inspection => inspection.sign(to)) }
+
+pub fn keep(take inspection: Inspection) -> Entry {
+  inspection.inherit_name(@certificates)
+  id = page.uuid()
+  @saved.set(id, inspection)
+  Entry { id, inspection }
+}
 
 pub fn shred() {
   for id in @saved.all.keys() + @saved.unreadable { @saved.remove(id) }
-  rename("")
 
-  // A blank name isn't enough. A full store may refuse it, and a name that can't be read is either
-  // left in place or copied to "name.unread".
+  // A shared name that couldn't be read may have been copied to "name.unread".
   for key in Storage.keys(:local) {
     if key == "name" or key.starts_with("name.") { _ = Storage.set(:local, key, none) }
   }

@@ -26,7 +26,7 @@ test "the personnel file lists every inspection, and averages just the certifica
   expect text_of(tab, ".personnel tbody button")
     == "Incurable Reader | No verdict | Occasional Glancer"
   expect text_of(tab, ".personnel tbody tr:first-child").ends_with("+150 ms +130 ms")
-  expect tab.is_visible("This is the average of your 2 certificates.")
+  expect tab.is_visible("This is the average of 2 certificates.")
   expect text_of(tab, ".delay") == "+95 ms | +130 ms"
 
   tab.click("Occasional Glancer")
@@ -49,6 +49,12 @@ fn opened_names(tab: BrowserTab) -> List<Text?> {
   })
 }
 
+fn names_and_delays(tab: BrowserTab) -> Text {
+  text_of(tab, ".personnel td:nth-child(2), .personnel td:nth-child(4)")
+}
+
+fn averages(tab: BrowserTab) -> Text { text_of(tab, ".career h3, .career .note, .career .delay") }
+
 test "a second player takes over neither the first one's certificate nor their average" {
   set_time_limit(3m)
   tab = seated()
@@ -62,6 +68,86 @@ test "a second player takes over neither the first one's certificate nor their a
   tab.reload()
   expect opened_names(tab) == ["South", "North"]
   expect text_of(tab, ".delay") == ""
+  expect names_and_delays(tab) == "South | +200 ms | North | +20 ms"
+
+  // A notice has no name, and the next certificate's comes from the one before it.
+  tab.click("Begin inspection")
+  tab.click("Ready")
+  _ = play(tab, mistakes: 19)
+  sit_again(tab)
+  _ = play(tab, reading_ms: 60)
+  expect tab.value("Your name") == "South"
+  tab.type("Your name", " north ")
+  tab.click("Back to the lobby")
+  expect names_and_delays(tab) == "north | +60 ms | – | – | South | +200 ms | North | +20 ms"
+  expect averages(tab) == "north | This is the average of 2 certificates. | +40 ms | +130 ms"
+
+  open_line(tab, 3)
+  tab.type("Your name", "NORTH")
+  tab.click("Back to the lobby")
+  expect averages(tab) == "north | This is the average of 3 certificates. | +93 ms | +130 ms"
+  expect opened_names(tab) == [" north ", none, "NORTH", "North"]
+}
+
+test "old certificates keep the name that they shared, until each is typed on or shredded" {
+  set_time_limit(2m)
+  tab = old_file("North")
+  expect opened_names(tab) == ["North", "North"]
+  expect averages(tab) == "North | This is the average of 2 certificates. | +110 ms | +130 ms"
+
+  open_line(tab, 1)
+  tab.type("Your name", "South")
+  tab.reload()
+  expect names_and_delays(tab) == "South | +200 ms | North | +20 ms"
+  expect opened_names(tab) == ["South", "North"] and averages(tab) == ""
+
+  shred_file(tab)
+  expect tab.stored_file("inspections/0") is none and tab.stored_file("inspections/1") is none
+  expect tab.stored_keys(:local).is_empty()
+  next = seated()
+  _ = play(next)
+  expect next.value("Your name") == ""
+}
+
+test "a new certificate takes the newest one's name as it ends, and keeps it when that changes" {
+  set_time_limit(2m)
+  retyped: Text? = each(none, some("South"), some(""))
+  (other, tab) = (old_file("North"), seated())
+  open_line(other, 1)
+  if retyped is some(typed) { other.type("Your name", typed) }
+
+  // The name that was typed last isn't the newest certificate's.
+  other.click("Back to the lobby")
+  open_line(other, 2)
+  other.type("Your name", "East")
+  other.click("Back to the lobby")
+  _ = play(tab)
+
+  open_line(other, 2)
+  other.type("Your name", "West")
+  tab.reload()
+  expect opened_names(tab) == [retyped else "North", "West", "East"]
+}
+
+test "blank names are averaged together, as Unnamed" {
+  tab = old_file("")
+  open_line(tab, 1)
+  tab.type("Your name", " \u{3000}")
+  tab.click("Back to the lobby")
+  expect names_and_delays(tab) == "Unnamed | +200 ms | Unnamed | +20 ms"
+  expect averages(tab) == "Unnamed | This is the average of 2 certificates. | +110 ms | +130 ms"
+}
+
+test "a certificate that another tab shreds loses its name, and typing doesn't bring it back" {
+  tab = old_file("North")
+  open_line(tab, 1)
+  if each(false, true) { tab.type("Your name", "South") }
+  shred_file(open_tab("/"))
+  expect tab.value("Your name") == ""
+  tab.type("Your name", "West")
+  expect tab.value("Your name") == "West"
+  tab.reload()
+  expect tab.count(css(".personnel")) == 0
 }
 
 test "two tabs share one file, which is shredded only after asking" {
@@ -124,14 +210,23 @@ test "a reload asks nothing in training, or once the answers have been given up"
 data OldInspection { finished_at: Moment, filings: List<Filing> }
 OldInspection is json.Json
 
-fn saved_text(filings: [Filing]) -> Text {
-  json.encode(OldInspection { finished_at: Clock.now(), filings })
+fn saved_text(filings: [Filing], age: Duration = 0s) -> Text {
+  json.encode(OldInspection { finished_at: Clock.now() - age, filings })
 }
 
 // Opens the lobby in a browser that has these texts as its saved inspections.
 fn lobby_with(texts: [Text]) -> BrowserTab {
   tab = open_tab("/")
   for at, text in texts { tab.store_file("inspections/{at}", text.bytes) }
+  tab.reload()
+  tab
+}
+
+// Two certificates that share a name. The older has a reading delay of 20 ms, and the newer 200.
+fn old_file(name: Str) -> BrowserTab {
+  older = saved_text(steady_filings(1, reading_ms: 20), age: 1h)
+  tab = lobby_with([saved_text(steady_filings(2, reading_ms: 200)), older])
+  tab.store(:local, "name", json.encode(name))
   tab.reload()
   tab
 }
@@ -262,7 +357,7 @@ test "an inspection that can't be read is owned up to, and spoils neither the li
 
   tab = lobby_with([good, bad, good])
   expect text_of(tab, ".personnel tbody button") == "Habitual Reader | Habitual Reader"
-  expect tab.is_visible("This is the average of your 2 certificates.")
+  expect tab.is_visible("This is the average of 2 certificates.")
   expect text_of(tab, ".delay") == "+80 ms | +130 ms"
   expect tab.is_visible("This leaves out 1 saved inspection that the Ministry can’t read.")
 
@@ -298,6 +393,8 @@ test "whatever became of the name, shredding is offered and leaves nothing but t
   tab.store(:local, "sound", "false")
   tab.store(:local, "name", each(`"Jo Finch`, `{"first":"Jo"}`, `"Jo Finch"`))
   if is_retyped {
+    // Typing over a shared name that couldn't be read used to leave this copy.
+    tab.store(:local, "name.unread", `"Jo Finch`)
     tab.click("Habitual Reader")
     tab.type("Your name", "Al")
     tab.click("Back to the lobby")

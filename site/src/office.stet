@@ -1,6 +1,6 @@
 // Where the inspector is, and the clock that moves a session along.
 import router
-import ./archive
+import ./archive { Entry }
 import ./rules/careers { Inspection }
 import ./rules/deck
 import ./rules/lessons { course }
@@ -14,7 +14,7 @@ const stamping_time = 450ms
 const scolding_time = 1800ms
 const teaching_time = 3s
 
-pub type Screen = lobby | desk(Session) | report(Inspection)
+pub type Screen = lobby | desk(Session) | report(Entry)
 
 pub var screen = Screen.lobby
 pub var is_training = false
@@ -35,7 +35,7 @@ pub fn begin_training() {
 
 pub fn leave() { @screen = :lobby }
 
-pub fn open(inspection: Inspection) { @screen = :report(inspection) }
+pub fn open(entry: Entry) { @screen = :report(entry) }
 
 pub fn resume() {
   if edit @screen is :desk(current) { current.resume() }
@@ -67,11 +67,10 @@ task keep_pace {
     if edit @screen is :desk(current) { current.show(whole_ms(frame_time)) }
   } else if @sitting?.stamped() is some(filing) {
     // An inspection is kept before its last stamp is over, since the page may be gone by then.
-    completed = completed_inspection()
-    if completed is some(inspection) { archive.keep(inspection) }
+    kept = completed_inspection().map(inspection => archive.keep(inspection))
     await sleep(time_to_dwell(filing.is_right()))
     if edit @screen is :desk(current) { current.move_on() }
-    if completed is some(inspection) { open(inspection) }
+    if kept is some(entry) { open(entry) }
   }
 }
 

@@ -1,27 +1,55 @@
-// Finished inspections, and what several of them say together.
+// Finished inspections, whose they are, and what one inspector's say together.
 import json { Json }
+import unicode
 import ./filings { Filing }
 import ./samples { mean, whole }
 import ./verdicts { Delay, Verdict }
 
-// Only the answers are kept, so every verdict on show comes from `assess`.
-pub data Inspection { finished_at: Moment, filings: List<Filing> }
+// No figures are kept, so every verdict on show comes from `assess`. The name is none on a notice of
+// no verdict, and on a certificate from when a browser had one name for them all.
+pub data Inspection { finished_at: Moment, filings: List<Filing>, name: Text? = none }
 pub Inspection is Json
 
 pub fn Inspection.verdict(self) -> Verdict? {
   if verdicts.assess(@filings) is :verdict(verdict) { verdict } else { none }
 }
 
-pub data Career { certificates: Int, reading: Delay, switching: Delay }
+pub fn Inspection.bearer(self, shared_name: Str) -> Text { @name else shared_name }
 
-// It takes two certificates to make a career.
-pub fn sum_up(inspections: [Inspection]) -> Career? {
-  awarded = inspections.filter_map(inspection => inspection.verdict())
-  if awarded.size < 2 { return none }
+pub fn Inspection.sign(edit self, name: Str) { @name = name }
+
+pub fn Inspection.inherit_name(edit self, newest_first: [Certificate]) {
+  if @verdict() is not none { @sign(newest_first.first()?.name else "") }
+}
+
+pub data Certificate { name: Text, verdict: Verdict }
+
+pub fn Inspection.certificate(self, shared_name: Str) -> Certificate? {
+  Certificate { name: @bearer(shared_name), verdict: try @verdict() }
+}
+
+pub data Career { name: Text, certificates: Int, reading: Delay, switching: Delay }
+
+// It takes two certificates in one name to make a career.
+pub fn sum_up(newest_first: [Certificate]) -> List<Career> {
+  by_name(newest_first).values().filter(own => own.size >= 2).map(career_of)
+}
+
+fn by_name(certificates: [Certificate]) -> Map<Text, List<Certificate>> {
+  var piles = Map<Text, List<Certificate>>()
+  for certificate in certificates {
+    piles.get_or_insert(unicode.name_key(certificate.name), []).push(certificate)
+  }
+
+  piles
+}
+
+fn career_of(own: [Certificate]) -> Career {
   Career {
-    certificates: awarded.size,
-    reading: average(awarded.map(verdict => verdict.reading)),
-    switching: average(awarded.map(verdict => verdict.switching)),
+    name: own[0].name,
+    certificates: own.size,
+    reading: average(own.map(certificate => certificate.verdict.reading)),
+    switching: average(own.map(certificate => certificate.verdict.switching)),
   }
 }
 

@@ -6,11 +6,11 @@ import ../rules/filings { count_right }
 import ../rules/findings
 import ../rules/verdicts { Delay, Outcome, Verdict }
 
-pub view Certificate(inspection: Inspection, outcome: Outcome) {
+pub view Certificate(id: Str, inspection: Inspection, outcome: Outcome) {
   <article class="certificate">
     <p class="eyebrow">"Ministry of Signs · {locale.moment_date(inspection.finished_at)}"</p>
     match outcome {
-      :verdict(verdict) => <Award verdict={verdict}/>
+      :verdict(verdict) => <Award id={id} verdict={verdict}/>
       :too_few(valid) => <Refusal reason={findings.why_too_few(valid)}/>
       :none_in(group) => <Refusal reason={findings.why_none_in(group)}/>
     }
@@ -25,22 +25,34 @@ pub view Certificate(inspection: Inspection, outcome: Outcome) {
   </article>
 }
 
-view Award(verdict: Verdict) {
+view Award(id: Str, verdict: Verdict) {
   live rank = findings.rank(verdict.reading.ms)
 
   <h1 tabindex="-1" autofocus>"Certificate of Involuntary Reading"</h1>
+  <Bearer id={id}/>
+  <p class="award">"holds the rank of " <strong>{@rank.title}</strong> <i>{@rank.citation}</i></p>
+  <Delays reading={verdict.reading} switching={verdict.switching}/>
+}
+
+view Bearer(id: Str) {
+  // If another tab shreds this certificate, it can still be signed for printing, but isn't saved again.
+  var unsaved_name = ""
+  live name = archive.name_on(id) else @unsaved_name
+
+  fn sign(typed: Str) {
+    if not archive.rename(id, typed) { @unsaved_name = typed }
+  }
+
   <label class="bearer">
     "This is to certify that Inspector"
     <input
       aria-label="Your name"
       placeholder="Your name here"
       maxlength="32"
-      value={archive.name}
-      on.input={archive.rename(value)}
+      value={@name}
+      on.input={sign(value)}
     />
   </label>
-  <p class="award">"holds the rank of " <strong>{@rank.title}</strong> <i>{@rank.citation}</i></p>
-  <Delays reading={verdict.reading} switching={verdict.switching}/>
 }
 
 pub view Delays(reading: Delay, switching: Delay) {

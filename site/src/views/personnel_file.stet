@@ -1,17 +1,19 @@
 // The inspections that this browser remembers, newest first.
 import fields
 import locale
+import unicode
 import extra/data_table { column }
 import widgets/dialog
-import ../archive
+import ../archive { Entry }
 import ../office
-import ../rules/careers { Inspection }
+import ../rules/careers { Career, Inspection }
 import ../rules/findings { signed_ms }
 import ./certificate { Delays }
 
 data Line {
-  number: Int,
+  id: Text,
   date: Text,
+  name: Text = "–",
   rank: Text = "No verdict",
   reading: Text = "–",
   switching: Text = "–",
@@ -19,42 +21,53 @@ data Line {
 
 Line is fields.Fields
 
-fn line_for(number: Int, inspection: Inspection) -> Line {
+fn line_for(id: Str, inspection: Inspection) -> Line {
   date = locale.date_time(inspection.finished_at)
-  verdict = inspection.verdict() else return Line { number, date }
+  certificate = inspection.certificate(archive.shared_name) else return Line { id, date }
+  verdict = certificate.verdict
   Line {
-    number,
+    id,
     date,
+    name: shown_name(certificate.name),
     rank: findings.rank(verdict.reading.ms).title,
     reading: signed_ms(verdict.reading.ms),
     switching: signed_ms(verdict.switching.ms),
   }
 }
 
+fn shown_name(name: Str) -> Text {
+  trimmed = unicode.trim(name)
+  if trimmed.is_empty() { "Unnamed" } else { trimmed }
+}
+
 const columns: List<data_table.Column> = [
   column("rank", "Rank", sortable: false),
+  column("name", "Name", sortable: false),
   column("date", "Date", sortable: false),
   column("reading", "Reading", sortable: false, numeric: true),
   column("switching", "Switching", sortable: false, numeric: true),
 ]
 
-pub view PersonnelFile(inspections: List<Inspection>) {
-  live lines = List.filled_by(inspections.size, at => line_for(at + 1, inspections[at])).reversed()
-  live table = data_table.table(@lines, line => "{line.number}", columns)
+pub view PersonnelFile(entries: List<Entry>) {
+  live lines = entries.map(entry => line_for(entry.id, entry.inspection))
+  live table = data_table.table(@lines, line => line.id, columns)
+  live averages = careers.sum_up(archive.certificates)
+
+  fn reopen(id: Str) {
+    office.open(entries.first_where(entry => entry.id == id) else panic("each line has an entry"))
+  }
 
   <section class="paper personnel">
     <h2>"Your personnel file"</h2>
-    if careers.sum_up(inspections) is some(career) {
-      <p class="note">"This is the average of your {career.certificates} certificates."</p>
-      <Delays reading={career.reading} switching={career.switching}/>
-    } else {
-      <p class="note">"With two certificates, the Ministry can average them for a surer figure."</p>
+    for career in @averages key career.name { <Average career={career}/> }
+    if @averages.is_empty() {
+      <p class="note">"With two certificates in one name, the Ministry can average them for a surer figure."</p>
     }
-    if not inspections.is_empty() {
+    if not entries.is_empty() {
       <data_table.Table table={@table} label="Past inspections">
         view cell(line, field) {
           if field == "rank" {
-            <button class="link" on.click={office.open(inspections[line.number - 1])}>
+            <button class="link" on.click={reopen(line.id)}>
               {line.rank}
             </button>
           } else {
@@ -77,8 +90,16 @@ pub view PersonnelFile(inspections: List<Inspection>) {
   </section>
 }
 
+view Average(career: Career) {
+  <section class="career">
+    <h3>{shown_name(career.name)}</h3>
+    <p class="note">"This is the average of {career.certificates} certificates."</p>
+    <Delays reading={career.reading} switching={career.switching}/>
+  </section>
+}
+
 fn ask_to_shred() {
-  detail = "Your name and all your inspections will be erased from this browser."
+  detail = "Every name and every inspection will be erased from this browser."
   if await dialog.confirm(
     "Shred your file?",
     detail: detail,

@@ -9,11 +9,11 @@ import ./certificate { Certificate }
 import ./evidence { Evidence }
 import ./ledger { Ledger }
 
-pub view Report(inspection: Inspection) {
+pub view Report(id: Str, inspection: Inspection) {
   live outcome = verdicts.assess(inspection.filings)
 
   <div class="report">
-    <Certificate inspection={inspection} outcome={@outcome}/>
+    <Certificate id={id} inspection={inspection} outcome={@outcome}/>
     <div class="actions">
       <button class="primary" on.click={office.begin_inspection()}>"Inspect again"</button>
       if @outcome is :verdict(verdict) {
