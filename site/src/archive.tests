@@ -444,6 +444,19 @@ test "each delay is shown with its own margin, and each rule with its own delays
   )
 }
 
+test "all of a long name shows on a narrow phone" {
+  set_time_limit(2m)
+  tab = old_file("Ministry Night Shift, West Wing")
+  tab.resize(320, 640)
+  open_line(tab, 1)
+  tab.type("Your name", "Ministry Night Shift, West Wing")
+  expect not tab.overflows_horizontally("Your name")
+  expect not tab.overflows_horizontally(css("html"))
+  tab.click("Back to the lobby")
+  wait(2s)
+  expect not tab.overflows_horizontally(css("html"))
+}
+
 test "a printout has the certificate, with all of a long name, and nothing else" {
   set_time_limit(2m)
   tab = lobby_with([saved_text(steady_filings(1))])
