@@ -75,6 +75,30 @@ test("a page that's hidden is paused, even if it keeps the focus", () =>
     await until(tab, () => document.querySelector(".interval h2")?.textContent === "Paused")
   }))
 
+test("all of any name shows on the certificate, on every screen and on paper", () =>
+  withPage(keepTime, async tab => {
+    await earnCertificate(tab)
+    const names = ["Ministry Night Shift, West Wing", "W".repeat(32), "省".repeat(32), "WWWWWWWWW ".repeat(3), "Jo"]
+    for (const name of names) {
+      await sign(tab, name)
+      for (const [width, media] of [[320, "screen"], [390, "screen"], [1280, "screen"], [710, "print"]]) {
+        await tab.send("Emulation.setDeviceMetricsOverride", { width, height: 640, deviceScaleFactor: 1, mobile: false })
+        await tab.send("Emulation.setEmulatedMedia", { media })
+        assert.deepEqual({ width, ...(await tab.run(nameField)) }, { width, name, hiddenWidth: 0, hiddenHeight: 0 })
+      }
+    }
+  }))
+
+// Runs in the page, and gives the name and how many of its pixels are out of view.
+function nameField() {
+  const field = document.querySelector("[aria-label='Your name']")
+  return {
+    name: field.value,
+    hiddenWidth: field.scrollWidth - field.clientWidth,
+    hiddenHeight: field.scrollHeight - field.clientHeight,
+  }
+}
+
 // Runs in the page, and notes each tone that has a path to the speakers.
 function listen() {
   const { connect } = AudioNode.prototype
@@ -137,6 +161,29 @@ async function startTraining(tab) {
   await click(tab, "Start with training")
   await click(tab, "Ready")
   await nextSign(tab)
+}
+
+async function earnCertificate(tab) {
+  await click(tab, "Begin inspection")
+  for (let at = 0; at < 75; at++) {
+    if (at % 25 === 0) await click(tab, "Ready")
+    await nextSign(tab)
+    await sleep(160)
+    await press(tab, (await tab.run(goesLeft)) ? "f" : "j")
+  }
+
+  await until(tab, () => document.querySelector(".bearer") !== null)
+}
+
+function goesLeft() {
+  const rule = document.querySelector(".rule .placard").textContent
+  const clue = { Ink: "red ink", Position: "hanging left", Arrow: "pointing left" }[rule]
+  return document.querySelector(".desk .plate").ariaLabel.includes(clue)
+}
+
+async function sign(tab, text) {
+  await tab.run(() => document.querySelector("[aria-label='Your name']").select())
+  await tab.send("Input.insertText", { text })
 }
 
 async function ledgerTimes(tab) {

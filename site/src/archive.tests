@@ -457,6 +457,16 @@ test "all of a long name shows on a narrow phone" {
   expect not tab.overflows_horizontally(css("html"))
 }
 
+test "no name makes the personnel file scroll sideways, or is cut off in it" {
+  set_time_limit(2m)
+  tab = old_file(each("Maximiliana Featherstonehaugh Jr", "W".repeat(32), "省".repeat(32)))
+  wait(2s)
+  for width in [320, 480, 600, 700, 800, 1280] {
+    tab.resize(width, 640)
+    expect not tab.overflows_horizontally(css("html, .personnel, .personnel :is(div, h3, td)"))
+  }
+}
+
 test "a printout has the certificate, with all of a long name, and nothing else" {
   set_time_limit(2m)
   tab = lobby_with([saved_text(steady_filings(1))])
