@@ -61,7 +61,7 @@ These are only tested:
 - The rule shows for its 450 ms, and Esc, the Pause button, hiding the tab and losing the focus each pause the session.
 - What's saved and shredded, including with a full store, a store that won't open, an inspection or a name that can't be read, or two tabs. A reload asks first just when answers would be lost.
 
-Nobody has listened to the sounds, or tried a screen reader. On a narrow phone's screen, a long name is cut short on the certificate.
+Nobody has listened to the sounds, or tried a screen reader.
 
 ## The code
 

@@ -457,6 +457,14 @@ test "all of a long name shows on a narrow phone" {
   expect not tab.overflows_horizontally(css("html"))
 }
 
+test "a name takes no line break, whether it's typed or pasted" {
+  tab = old_file("")
+  open_line(tab, 1)
+  tab.paste("Your name", "Jo\nFinch")
+  tab.press_in("Your name", each("enter", "shift+enter"))
+  expect tab.value("Your name") == "Jo Finch"
+}
+
 test "no name makes the personnel file scroll sideways, or is cut off in it" {
   set_time_limit(2m)
   tab = old_file(each("Maximiliana Featherstonehaugh Jr", "W".repeat(32), "省".repeat(32)))
@@ -480,5 +488,5 @@ test "a printout has the certificate, with all of a long name, and nothing else"
   expect tab.texts(css("body")) == tab.texts(css(".certificate"))
   expect text_of(tab, ".delay") == "+80 ms | +130 ms"
   expect tab.bounding_box(css(".report")).height <= 970.0
-  expect not tab.overflows_horizontally(css(".bearer input"))
+  expect not tab.overflows_horizontally("Your name")
 }

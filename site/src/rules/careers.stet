@@ -5,8 +5,8 @@ import ./filings { Filing }
 import ./samples { mean, whole }
 import ./verdicts { Delay, Verdict }
 
-// No figures are kept, so every verdict on show comes from `assess`. The name is none on a notice of
-// no verdict, and on a certificate from when a browser had one name for them all.
+// No figures are kept, so every verdict on show comes from `assess`. The name is none on a notice
+// of no verdict, and on a certificate from when a browser had one name for them all.
 pub data Inspection { finished_at: Moment, filings: List<Filing>, name: Text? = none }
 pub Inspection is Json
 

@@ -15,7 +15,8 @@ pub fn steady_filings(seed: Int, reading_ms: Int = 80) -> List<Filing> {
   }
 
   session.filings.map(filing => {
-    base = [600, 400, 500][Int(filing.trial.rule)] + [0, 20, reading_ms][Int(filing.trial.wording())]
+    base =
+      [600, 400, 500][Int(filing.trial.rule)] + [0, 20, reading_ms][Int(filing.trial.wording())]
     Filing { ..filing, ms: if filing.transition == :new_rule { base + 130 } else { base } }
   })
 }

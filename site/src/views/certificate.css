@@ -14,17 +14,32 @@
 
 .eyebrow { color: var(--green); font-family: var(--font-sans) }
 h1 { outline: none; font-size: clamp(1.6rem, 5vw, 2.3rem); font-weight: 400 }
-.bearer { justify-items: center; gap: 0; width: 100%; font: inherit }
+.bearer { display: grid; grid-template-columns: minmax(0, 1fr); justify-items: center; gap: 0; width: 100%; font: inherit }
 
-.bearer input {
+/* A hidden copy of the name gives the field its height, since older phones have no field-sizing. */
+.bearer::after { content: attr(data-name) " "; visibility: hidden }
+
+.bearer::after, .bearer textarea {
+  grid-area: 2 / 1;
   width: min(100%, 28rem);
+  padding: 0.35rem 0.25rem;
   border: 0;
   border-bottom: 1px solid var(--faded);
+  font: 700 1.35rem / 1.25 var(--font-typed);
+  text-align: center;
+  white-space: pre-wrap;
+  overflow-wrap: anywhere;
+}
+
+.bearer textarea {
+  min-height: 0;
+  max-height: none;
+  overflow: hidden;
   border-radius: 0;
   background: none;
   box-shadow: none;
-  font: 700 1.35rem var(--font-typed);
-  text-align: center;
+  field-sizing: fixed;
+  resize: none;
 }
 
 .award strong { display: block; color: var(--green); font-size: clamp(1.9rem, 7vw, 3rem); line-height: 1.2 }

@@ -35,7 +35,8 @@ view Award(id: Str, verdict: Verdict) {
 }
 
 view Bearer(id: Str) {
-  // If another tab shreds this certificate, it can still be signed for printing, but isn't saved again.
+  // If another tab shreds this certificate, it can still be signed for printing, but isn't saved
+  // again.
   var unsaved_name = ""
   live name = archive.name_on(id) else @unsaved_name
 
@@ -43,15 +44,19 @@ view Bearer(id: Str) {
     if not archive.rename(id, typed) { @unsaved_name = typed }
   }
 
-  <label class="bearer">
+  // It's a textarea so that a long name wraps, but a name has no line breaks of its own.
+  <label class="bearer" data-name={@name}>
     "This is to certify that Inspector"
-    <input
+    <textarea
       aria-label="Your name"
       placeholder="Your name here"
       maxlength="32"
+      rows="1"
+      spellcheck="false"
       value={@name}
-      on.input={sign(value)}
-    />
+      on.keydown={if event.key == "Enter" { event.prevent_default() }}
+      on.input={sign(value.replace("\n", " "))}
+    ></textarea>
   </label>
 }
 

@@ -61,15 +61,17 @@ pub view PersonnelFile(entries: List<Entry>) {
     <h2>"Your personnel file"</h2>
     for career in @averages key career.name { <Average career={career}/> }
     if @averages.is_empty() {
-      <p class="note">"With two certificates in one name, the Ministry can average them for a surer figure."</p>
+      <p class="note">
+        "With two certificates in one name, the Ministry can average them for a surer figure."
+      </p>
     }
     if not entries.is_empty() {
       <data_table.Table table={@table} label="Past inspections">
         view cell(line, field) {
           if field == "rank" {
-            <button class="link" on.click={reopen(line.id)}>
-              {line.rank}
-            </button>
+            <button class="link" on.click={reopen(line.id)}>{line.rank}</button>
+          } else if field == "name" {
+            <span class="name">{line.name}</span>
           } else {
             "{@table.cell_text(line, field)}"
           }
@@ -92,7 +94,7 @@ pub view PersonnelFile(entries: List<Entry>) {
 
 view Average(career: Career) {
   <section class="career">
-    <h3>{shown_name(career.name)}</h3>
+    <h3 class="name">{shown_name(career.name)}</h3>
     <p class="note">"This is the average of {career.certificates} certificates."</p>
     <Delays reading={career.reading} switching={career.switching}/>
   </section>
