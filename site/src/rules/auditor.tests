@@ -63,13 +63,20 @@ fn switching(answers: [Answer]) -> Int {
     - average(answers, filing => filing.transition == :same_rule)
 }
 
-// A delay is a weighted sum of times, so its variance is theirs times the sum of the squared
-// weights.
+// A delay is a weighted sum of times, so each answer adds its share of its group's variance, times
+// its weight squared.
 fn margin(all: [Answer], compared: [Answer], groups_a_side: Int) -> Int {
-  squares = all.sum(answer => square(F64(answer.filing.ms) - answer.group_mean))
-  weights = compared.sum(answer => square(1.0 / F64(groups_a_side * answer.group_size)))
-  standard_error = (squares / F64(all.size - 18) * weights).sqrt()
+  pooled = all.sum(squared_deviation) / F64(all.size - 18)
+  variance = compared.sum(answer => {
+    size = answer.group_size
+    spread = if size == 1 { pooled } else { squared_deviation(answer) * F64(size) / F64(size - 1) }
+    spread / square(F64(groups_a_side * size))
+  })
+
+  standard_error = variance.sqrt()
   (2.0 * standard_error).round().to_int() else panic("a margin is a finite number")
 }
+
+fn squared_deviation(answer: Answer) -> F64 { square(F64(answer.filing.ms) - answer.group_mean) }
 
 fn square(number: F64) -> F64 { number * number }

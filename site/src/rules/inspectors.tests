@@ -1,6 +1,7 @@
 // A made-up inspector, whose delays are known.
 import ./deck
 import ./filings { Filing }
+import ./samples { groups }
 import ./session { Session }
 
 // Every answer is right. The three rules take 600, 400 and 500 ms. A meaningless word adds 20 ms,
@@ -19,6 +20,27 @@ pub fn steady_filings(seed: Int, reading_ms: Int = 80) -> List<Filing> {
       [600, 400, 500][Int(filing.trial.rule)] + [0, 20, reading_ms][Int(filing.trial.wording())]
     Filing { ..filing, ms: if filing.transition == :new_rule { base + 130 } else { base } }
   })
+}
+
+pub const spread_out: List<Int> = [400, 500, 600, 700]
+
+// Every answer is right, and each group has the four times that are given for its kind of word.
+pub fn timed_filings(
+  helpful: [Int] = [500; 4],
+  meaningless: [Int] = [500; 4],
+  misleading: [Int] = [500; 4],
+) -> List<Filing> {
+  var filings = steady_filings(1)
+  for group in groups {
+    var count = 0
+    for edit filing in filings {
+      if not group.has(filing) { continue }
+      filing.ms = [helpful, meaningless, misleading][Int(group.wording)][count]
+      count += 1
+    }
+  }
+
+  filings
 }
 
 pub fn misfile(edit filing: Filing) { filing.tray = filing.trial.answer().opposite() }

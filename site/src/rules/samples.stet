@@ -55,20 +55,21 @@ pub fn gather(filings: [Filing]) -> List<Sample> {
 
 // The average of the chosen groups' own averages.
 pub fn average_ms(samples: [Sample], is_chosen: fn(Group) -> Bool) -> Int {
-  means = samples.filter(sample => is_chosen(sample.group)).map(sample => mean(sample.times))
-
-  // Thirds aren't exact in an F64, so a true half could fall just short and be rounded down.
-  whole((mean(means) * 1e6).round() / 1e6)
+  whole(mean(samples.filter(sample => is_chosen(sample.group)).map(sample => mean(sample.times))))
 }
 
 // Twice the standard error of the difference between two halves of the compared groups. Chance
-// alone moves that difference further in about one session out of twenty, if the times vary as much
-// in one group as in another.
+// alone moves that difference further in about one session out of twenty.
 pub fn margin_ms(samples: [Sample], is_compared: fn(Group) -> Bool) -> Int {
   compared = samples.filter(sample => is_compared(sample.group))
   weight = 2.0 / F64(compared.size)
-  scarcity = compared.sum(sample => 1.0 / F64(sample.times.size))
-  whole(2.0 * weight * (pooled_variance(samples) * scarcity).sqrt())
+  squared_errors = compared.sum(sample => {
+    // A lone answer has no spread of its own, so it borrows that of all the groups.
+    variance = pooled_variance(if sample.times.size == 1 { samples } else { [sample] })
+    variance / F64(sample.times.size)
+  })
+
+  whole(2.0 * weight * squared_errors.sqrt())
 }
 
 // How much the times vary inside their groups, which neither reading nor switching explains.
@@ -88,5 +89,7 @@ pub fn mean(numbers: [F64]) -> F64 {
 }
 
 pub fn whole(ms: F64) -> Int {
-  ms.round().to_int() else panic("valid times are a few seconds at most")
+  // Thirds aren't exact in an F64, so a true half could fall just short and be rounded down.
+  settled = (ms * 1e9).round() / 1e9
+  settled.round().to_int() else panic("valid times are a few seconds at most")
 }

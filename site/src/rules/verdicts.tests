@@ -1,6 +1,6 @@
 import random
 import ./auditor
-import ./inspectors { misfile, steady_filings }
+import ./inspectors { misfile, spread_out, steady_filings, timed_filings }
 
 fn verdict_of(filings: [Filing]) -> Verdict {
   :verdict(verdict) = assess(filings) else panic("there's no verdict")
@@ -81,6 +81,45 @@ test "the margins match a sum done by hand" {
   expect verdict_of(filings).switching == Delay { ms: 130, margin_ms: 49 }
 }
 
+test "erratic answers to misleading signs widen the reading margin" {
+  verdict = verdict_of(timed_filings(misleading: spread_out))
+  expect verdict.reading == Delay { ms: 50, margin_ms: 53 }
+  expect verdict.switching == Delay { ms: 0, margin_ms: 35 }
+}
+
+test "erratic answers to meaningless signs widen only the switching margin" {
+  verdict = verdict_of(timed_filings(meaningless: spread_out, misleading: [530; 4]))
+  expect verdict.reading == Delay { ms: 30, margin_ms: 0 }
+  expect verdict.switching == Delay { ms: 0, margin_ms: 35 }
+}
+
+test "a group with one valid answer uses the variance of all 18" {
+  thinned = Group { rule: :ink, wording: :helpful, transition: :same_rule }
+  var filings = timed_filings(misleading: spread_out)
+  for _ in 0..3 {
+    at = filings.find_where(filing => thinned.has(filing) and filing.is_valid())
+    misfile(edit filings[at else panic("a group has four answers")])
+  }
+
+  expect verdict_of(filings).reading == Delay { ms: 50, margin_ms: 59 }
+  expect verdict_of(filings).switching == Delay { ms: 0, margin_ms: 39 }
+}
+
+fn with_one_slower(by_ms: Int) -> Verdict {
+  var filings = timed_filings()
+  at = filings.find_where(filing => filing.trial.wording() == :misleading)
+  filings[at else panic("24 signs mislead")].ms += by_ms
+  verdict_of(filings)
+}
+
+// One answer that's d ms slower than the rest gives margins of d / 12 and d / 18.
+test "a margin that ends in exactly a half is rounded up" {
+  for ms in 0..150 {
+    expect with_one_slower(12 * ms + 6).reading.margin_ms == ms + 1
+    expect with_one_slower(18 * ms + 9).switching.margin_ms == ms + 1
+  }
+}
+
 test "the true delay is inside the margin in about nineteen sessions of twenty" {
   exact = with_lopsided_mistakes(1)
   var rng = random.new(1), reading_hits = 0, switching_hits = 0
@@ -93,6 +132,22 @@ test "the true delay is inside the margin in about nineteen sessions of twenty" 
   }
 
   expect 368 <= reading_hits <= 392 and 368 <= switching_hits <= 392
+}
+
+test "the reading margin holds as often for an inspector who's only erratic when misled" {
+  exact = steady_filings(1)
+  var rng = random.new(1), hits = 0
+  for _ in 0..400 {
+    var noisy = copy exact
+    for edit filing in noisy {
+      if filing.trial.wording() == :misleading { filing.ms += rng.below(601) - 300 }
+    }
+
+    reading = verdict_of(noisy).reading
+    if (reading.ms - 80).abs() <= reading.margin_ms { hits += 1 }
+  }
+
+  expect 368 <= hits <= 392
 }
 
 // Every valid answer takes a time of its own, so no two groups or rules have the same delays.
