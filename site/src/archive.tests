@@ -3,7 +3,7 @@ import random
 import test_tabs { BrowserTab, css, open_tab, role, wait }
 import ./player { play, play_to, seated, text_of }
 import ./rules/filings { Filing }
-import ./rules/inspectors { steady_filings }
+import ./rules/inspectors { spread_out, steady_filings, timed_filings }
 
 with test_tabs
 
@@ -444,6 +444,31 @@ test "each delay is shown with its own margin, and each rule with its own delays
   )
 }
 
+test "a rank that could be chance is provisional in the file, on the certificate, copied and printed" {
+  set_time_limit(2m)
+  (reading_ms, rank, confidence) = each(
+    (50, "Occasional Glancer (provisional)", "so this could be chance"),
+    (53, "Occasional Glancer (provisional)", "so this could be chance"),
+    (54, "Occasional Glancer", "unlikely to be chance"),
+  )
+
+  misleading = spread_out.map(ms => ms + reading_ms - 50)
+  tab = lobby_with([saved_text(timed_filings(misleading: misleading))])
+  tab.resize(320, 640)
+  expect text_of(tab, ".personnel tbody button") == rank
+
+  open_line(tab, 1)
+  expect text_of(tab, ".award strong") == rank and not tab.overflows_horizontally(css(".award"))
+  expect text_of(tab, ".delay") == "+{reading_ms} ms | 0 ms"
+  expect tab.texts(css(".margin"))
+    == ["Give or take 53 ms, {confidence}.", "Give or take 35 ms, so this could be chance."]
+
+  tab.click("Copy result")
+  expect (tab.copied() else "").contains("ranks me {rank}. Reading delay: +{reading_ms} ms (±53).")
+  tab.set_printing(true)
+  expect text_of(tab, ".award strong") == rank
+}
+
 test "all of a long name shows on a narrow phone" {
   set_time_limit(2m)
   tab = old_file("Ministry Night Shift, West Wing")
@@ -468,8 +493,11 @@ test "a name takes no line break, whether it's typed or pasted" {
 test "no name makes the personnel file scroll sideways, or is cut off in it" {
   set_time_limit(2m)
   tab = old_file(each("Maximiliana Featherstonehaugh Jr", "W".repeat(32), "省".repeat(32)))
+
+  // This one has the longest rank, Certified Contrarian (provisional).
+  tab.store_file("inspections/2", saved_text(timed_filings(helpful: spread_out)).bytes)
   wait(2s)
-  for width in [320, 480, 600, 700, 800, 1280] {
+  for width in [320, 480, 600, 650, 700, 800, 1280] {
     tab.resize(width, 640)
     expect not tab.overflows_horizontally(css("html, .personnel, .personnel :is(div, h3, td)"))
   }

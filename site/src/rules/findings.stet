@@ -2,38 +2,43 @@
 import ./samples { Group }
 import ./verdicts { Delay, Verdict, fewest_valid }
 
-pub table Rank | title: Str             | citation: Str {
-  contrarian   | "Certified Contrarian" | "who did best when lied to, and has a future in policy."
-  illiterate   | "Honorary Illiterate"  | "upon whom words had next to no effect. There is no higher honor."
-  glancer      | "Occasional Glancer"   | "who peeked at the words, but thought better of it."
-  habitual     | "Habitual Reader"      | "who was asked nicely not to, and read the signs anyway."
-  incurable    | "Incurable Reader"     | "who must never be left alone with a cereal box."
+// This is private, so that no other file can show a title without its mark.
+table Rank   | title: Str             | citation: Str {
+  contrarian | "Certified Contrarian" | "who did best when lied to, and has a future in policy."
+  illiterate | "Honorary Illiterate"  | "upon whom words had next to no effect. There is no higher honor."
+  glancer    | "Occasional Glancer"   | "who peeked at the words, but thought better of it."
+  habitual   | "Habitual Reader"      | "who was asked nicely not to, and read the signs anyway."
+  incurable  | "Incurable Reader"     | "who must never be left alone with a cereal box."
 }
 
-pub fn rank(reading_ms: Int) -> Rank {
+fn rank(reading_ms: Int) -> Rank {
   if reading_ms <= -20 { return :contrarian }
   if reading_ms < 20 { return :illiterate }
   if reading_ms < 60 { return :glancer }
   if reading_ms < 120 { :habitual } else { :incurable }
 }
 
+pub fn rank_title(reading: Delay) -> Text {
+  title = rank(reading.ms).title
+  if could_be_chance(reading) { "{title} (provisional)" } else { title }
+}
+
+pub fn citation(reading: Delay) -> Text { rank(reading.ms).citation }
+
+fn could_be_chance(delay: Delay) -> Bool { delay.ms.abs() <= delay.margin_ms }
+
 pub fn signed_ms(ms: Int) -> Text {
   if ms < 0 { "−{ms.abs()} ms" } else if ms > 0 { "+{ms} ms" } else { "0 ms" }
 }
 
 pub fn confidence(delay: Delay) -> Text {
-  reading = if delay.ms.abs() > delay.margin_ms {
-    "unlikely to be chance"
-  } else {
-    "so this could be chance"
-  }
-
+  reading = if could_be_chance(delay) { "so this could be chance" } else { "unlikely to be chance" }
   "Give or take {delay.margin_ms} ms, {reading}."
 }
 
 // The certificate in a sentence or two, for a friend.
 pub fn boast(verdict: Verdict) -> Text {
-  "The Ministry of Signs ranks me {rank(verdict.reading.ms).title}. "
+  "The Ministry of Signs ranks me {rank_title(verdict.reading)}. "
     + "Reading delay: {with_margin(verdict.reading)}. Switching delay: {with_margin(verdict.switching)}. "
     + "Do not read this message."
 }

@@ -26,11 +26,13 @@ pub view Certificate(id: Str, inspection: Inspection, outcome: Outcome) {
 }
 
 view Award(id: Str, verdict: Verdict) {
-  live rank = findings.rank(verdict.reading.ms)
-
   <h1 tabindex="-1" autofocus>"Certificate of Involuntary Reading"</h1>
   <Bearer id={id}/>
-  <p class="award">"holds the rank of " <strong>{@rank.title}</strong> <i>{@rank.citation}</i></p>
+  <p class="award">
+    "holds the rank of "
+    <strong>{findings.rank_title(verdict.reading)}</strong>
+    <i>{findings.citation(verdict.reading)}</i>
+  </p>
   <Delays reading={verdict.reading} switching={verdict.switching}/>
 }
 

@@ -29,7 +29,7 @@ fn line_for(id: Str, inspection: Inspection) -> Line {
     id,
     date,
     name: shown_name(certificate.name),
-    rank: findings.rank(verdict.reading.ms).title,
+    rank: findings.rank_title(verdict.reading),
     reading: signed_ms(verdict.reading.ms),
     switching: signed_ms(verdict.switching.ms),
   }
