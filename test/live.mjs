@@ -89,6 +89,44 @@ test("all of any name shows on the certificate, on every screen and on paper", (
     }
   }))
 
+test("a name that's typed quickly outlasts a reload, and shredding leaves it nowhere in the browser", () =>
+  withPage(keepTime, async tab => {
+    await earnCertificate(tab)
+    await sign(tab, "N")
+    for (const text of "orth Wing") await tab.send("Input.insertText", { text })
+    await until(tab, isStored, "North Wing", true)
+    await tab.send("Page.reload")
+    await until(tab, () => document.querySelector(".personnel .name")?.textContent === "North Wing")
+    await click(tab, "Shred my file")
+    await click(tab, "Shred it")
+    await until(tab, isStored, "Nor", false)
+  }))
+
+// Runs in the page, and checks whether any of the browser's stores has this text.
+async function isStored(text, isExpected) {
+  const result = request => new Promise(resolve => (request.onsuccess = () => resolve(request.result)))
+  const has = async value => {
+    if (value instanceof Blob || value instanceof ArrayBuffer || ArrayBuffer.isView(value)) {
+      return has(await new Blob([value]).text())
+    }
+
+    if (typeof value === "string") return value.includes(text)
+    return (await Promise.all(Object.values(value ?? {}).map(has))).includes(true)
+  }
+
+  const stores = [localStorage, sessionStorage]
+  for (const { name } of await indexedDB.databases()) {
+    const database = await result(indexedDB.open(name))
+    for (const store of database.objectStoreNames) {
+      stores.push(await result(database.transaction(store).objectStore(store).getAll()))
+    }
+
+    database.close()
+  }
+
+  return (await has(stores)) === isExpected
+}
+
 // Runs in the page, and gives the name and how many of its pixels are out of view.
 function nameField() {
   const field = document.querySelector("[aria-label='Your name']")
