@@ -16,7 +16,12 @@ pub fn Inspection.verdict(self) -> Verdict? {
 
 pub fn Inspection.bearer(self, shared_name: Str) -> Text { @name else shared_name }
 
-pub fn Inspection.sign(edit self, name: Str) { @name = name }
+pub fn Inspection.sign(edit self, name: Str) {
+  // Naming a certificate changes neither its answers nor its date.
+  claim @name == name and identical(self, Inspection { ..old self, name: @name })
+
+  @name = name
+}
 
 pub fn Inspection.inherit_name(edit self, newest_first: [Certificate]) {
   if @verdict() is not none { @sign(newest_first.first()?.name else "") }
@@ -32,12 +37,42 @@ pub data Career { name: Text, certificates: Int, reading: Delay, switching: Dela
 
 // It takes two certificates in one name to make a career.
 pub fn sum_up(newest_first: [Certificate]) -> List<Career> {
+  // An average is of all the certificates in the name that heads it, and of no others.
+  claim every career in result { is_career_among(career, newest_first) }
+
+  // Every name that has two certificates gets one.
+  claim every certificate in newest_first {
+    key = unicode.name_key(certificate.name)
+    if filed_under(key, newest_first).size >= 2 {
+      any career in result { unicode.name_key(career.name) == key }
+    }
+  }
+
   by_name(newest_first).values().filter(own => own.size >= 2).map(career_of)
 }
 
+spec fn is_career_among(career: Career, newest_first: [Certificate]) -> Bool {
+  own = filed_under(unicode.name_key(career.name), newest_first)
+  own.size >= 2
+    and career.name == own[0].name
+    and career.certificates == own.size
+    and career == career_of(own)
+}
+
+spec fn filed_under(key: Str, certificates: [Certificate]) -> [Certificate] {
+  certificates.filter(certificate => unicode.name_key(certificate.name) == key)
+}
+
 fn by_name(certificates: [Certificate]) -> Map<Text, List<Certificate>> {
+  claim every key, pile in result { pile == filed_under(key, certificates) }
+  claim every certificate in certificates { result.has(unicode.name_key(certificate.name)) }
+
   var piles = Map<Text, List<Certificate>>()
-  for certificate in certificates {
+  for at, certificate in certificates {
+    invariant every key: Text {
+      (piles.get(key) else []) == filed_under(key, certificates[..at])
+    }
+
     piles.get_or_insert(unicode.name_key(certificate.name), []).push(certificate)
   }
 

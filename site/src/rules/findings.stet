@@ -19,6 +19,9 @@ fn rank(reading_ms: Int) -> Rank {
 }
 
 pub fn rank_title(reading: Delay) -> Text {
+  // The mark is there exactly when the delay, without its sign, is no more than its margin.
+  claim result.ends_with("(provisional)") == (-reading.margin_ms <= reading.ms <= reading.margin_ms)
+
   title = rank(reading.ms).title
   if could_be_chance(reading) { "{title} (provisional)" } else { title }
 }
@@ -32,6 +35,8 @@ pub fn signed_ms(ms: Int) -> Text {
 }
 
 pub fn confidence(delay: Delay) -> Text {
+  claim result.ends_with("could be chance.") == (-delay.margin_ms <= delay.ms <= delay.margin_ms)
+
   reading = if could_be_chance(delay) { "so this could be chance" } else { "unlikely to be chance" }
   "Give or take {delay.margin_ms} ms, {reading}."
 }
