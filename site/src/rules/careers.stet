@@ -40,7 +40,7 @@ pub fn sum_up(newest_first: [Certificate]) -> List<Career> {
   // An average is of all the certificates in the name that heads it, and of no others.
   claim every career in result { is_career_among(career, newest_first) }
 
-  // Every name that has two certificates gets one.
+  // Every name that has two certificates gets an average.
   claim every certificate in newest_first {
     key = unicode.name_key(certificate.name)
     if filed_under(key, newest_first).size >= 2 {

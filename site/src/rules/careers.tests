@@ -1,4 +1,39 @@
+import ./inspectors { steady_filings }
+
 test "two delays average out, with a narrower margin than either" {
   delays = [Delay { ms: -10, margin_ms: 60 }, Delay { ms: 90, margin_ms: 80 }]
   expect average(delays) == Delay { ms: 40, margin_ms: 50 }
+}
+
+fn inspection_with(reading_ms: Int) -> Inspection {
+  Inspection { finished_at: Clock.now(), filings: steady_filings(1, reading_ms: reading_ms) }
+}
+
+fn signed(name: Str, reading_ms: Int) -> Certificate {
+  inspection_with(reading_ms).certificate(name) else panic("a steady inspector gets a verdict")
+}
+
+test "each name has its own average, and someone who's called Unnamed isn't a blank" {
+  newest_first = [
+    signed("Strauß", 10),
+    signed("", 100),
+    signed("Unnamed", 900),
+    signed("\u{a0}STRAUSS", 30),
+    signed(" ", 200),
+  ]
+
+  expect sum_up(newest_first).map(career => (career.name, career.certificates, career.reading.ms))
+    == [("Strauß", 2, 20), ("", 2, 150)]
+}
+
+test "no name is saved with a notice of no verdict" {
+  var notice = Inspection { finished_at: Clock.now(), filings: [] }
+  notice.inherit_name([signed("North", 20)])
+  expect notice.name is none
+}
+
+test "a first certificate starts blank, even in a browser that has an old name" {
+  var first = inspection_with(20)
+  first.inherit_name([])
+  expect first.bearer("North") == ""
 }
