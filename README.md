@@ -16,11 +16,11 @@ The page is HTML and SVG, written in Stet. Stet's pages are experimental, and th
 ## Names
 
 - Each certificate has its own name, of up to 32 characters, which is saved with it. Typing on one changes that one alone. All of a name can be read on a phone 320 pixels wide, and on the printout.
-- A new certificate starts with the name that the newest earlier one has at that moment, or blank if there's none. A notice of no verdict has no name.
+- A new certificate starts with the name that the newest earlier one has at that moment, or blank if there's none. The newest is the one at the top of the personnel file, which goes by date. A notice of no verdict has no name.
 - The personnel file shows the name on each certificate's line. It gives one average for each name that has two or more certificates, headed by that name as its newest certificate spells it.
-- Names that differ only in capitals, or in spaces at their ends, are the same. Blank names count together, as "Unnamed".
+- Names that differ only in capitals, or in spaces at their ends, are the same. Blank names count together, as "Unnamed", apart from anyone who types that word.
 - A certificate that was saved when a browser had just one name keeps that name until it's typed on.
-- Shredding erases every name and every inspection.
+- Shredding erases every name and every inspection. A certificate that's still open in another tab loses its name too. It can be signed and printed there, but isn't saved again.
 
 ## How it measures
 
@@ -44,6 +44,9 @@ These are proved, for every call that returns:
 - **A sign that was seen before a pause is never valid.** An answer is a warm-up exactly when a break or a pause held its sign up. Any other is marked as a new rule or the same one by the sign just before it, even if that was misfiled (`session.stet`). That the page pauses when it should is only tested.
 - **Wrong answers are excluded from the timing,** and so are warm-ups and answers that are too quick or too slow. The outcome is the same as if they were struck from the list (`verdicts.stet`).
 - **Too few valid answers produce no verdict.** There's a verdict exactly when at least 54 answers are valid and each of the 18 groups has one, and the reason for a refusal is true. A valid answer belongs to the group of its own rule, word and switch, and to no other (`verdicts.stet`, `samples.stet`, `filings.stet`). The sums that are done on the groups are only tested.
+- **Naming a certificate changes neither its answers nor its date** (`careers.stet`). That the page names the one on show, and no other, is only tested.
+- **No average mixes certificates with different names.** Each is made from all the certificates in the name that heads it, and every name that has two gets one (`careers.stet`). Which spellings count as one name, the order of the certificates, the name that each is given, and the sums are only tested.
+- **A rank's title ends in "(provisional)" exactly when its delay could be chance,** and the sentence under a delay says so in just the same cases (`findings.stet`). The bare titles are private to that file. That each of the four places passes the reading delay, and shows the whole title, is only tested.
 - **Every deal's seed is a random number, and the file is shredded only after a yes** (`app.stet`). These two cover every call of `deal` and `shred`, and rest on Stet's experimental model of a page. That the seed mixes the signs well, that the yes was to the right question, and that no other code erases an inspection are only tested.
 
 One rule is checked on every deal, which would panic otherwise: the deck has a sign for each rule and switch that the supervisor calls.
@@ -56,6 +59,8 @@ These are only tested:
 - The page draws the rule and the sign that it judges by, times answers correctly, and shows the right figures, plots and tables. The page tests play whole sessions from the markup.
 - A press that reaches the page late is still timed from when it was made. test/live.mjs plays the built page on a real clock, with keys, clicks and taps.
 - The desk fits windows down to 320 by 480 and 568 by 270, and no message covers it during a shift. A printout has the certificate alone.
+- Each certificate starts with the right name and keeps its own, across reloads and two tabs, and so does one that was saved with the browser's single name.
+- All of a name shows on the certificate, the printout and the personnel file, down to 320 pixels wide. test/live.mjs measures the certificate's field, and searches the browser's stores for a shredded name.
 - Each answer starts the right tone, unless it's muted, and counts even if the browser refuses sound.
 - A sign's color, side and arrow look as they should. test/pixels.mjs reads them from screenshots of the 12 training signs, on a desktop and on a phone in dark mode.
 - The rule shows for its 450 ms, and Esc, the Pause button, hiding the tab and losing the focus each pause the session.
