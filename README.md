@@ -60,7 +60,7 @@ These are only tested:
 - A press that reaches the page late is still timed from when it was made. test/live.mjs plays the built page on a real clock, with keys, clicks and taps.
 - The desk fits windows down to 320 by 480 and 568 by 270, and no message covers it during a shift. A printout has the certificate alone.
 - Each certificate starts with the right name and keeps its own, across reloads and two tabs, and so does one that was saved with the browser's single name.
-- All of a name shows on the certificate, the printout and the personnel file, down to 320 pixels wide. test/live.mjs measures the certificate's field, and searches the browser's stores for a shredded name.
+- All of a name shows on the certificate, the printout and the personnel file, down to 320 pixels wide. test/names.mjs measures the certificate's field, and searches the browser's stores for a shredded name.
 - Each answer starts the right tone, unless it's muted, and counts even if the browser refuses sound.
 - A sign's color, side and arrow look as they should. test/pixels.mjs reads them from screenshots of the 12 training signs, on a desktop and on a phone in dark mode.
 - The rule shows for its 450 ms, and Esc, the Pause button, hiding the tab and losing the focus each pause the session.

@@ -5,6 +5,7 @@ import assert from "node:assert/strict"
 import { test } from "node:test"
 import { setTimeout as sleep } from "node:timers/promises"
 import { withPage } from "./support/chromium.mjs"
+import { click, focusTray, nextSign, press, tap, texts, until } from "./support/controls.mjs"
 
 // Each of these files a sign, by a press that was made at `timestamp`. They're taken in turn, so a
 // key comes after Ready, after a tray and after the scenery have been clicked.
@@ -75,68 +76,6 @@ test("a page that's hidden is paused, even if it keeps the focus", () =>
     await until(tab, () => document.querySelector(".interval h2")?.textContent === "Paused")
   }))
 
-test("all of any name shows on the certificate, on every screen and on paper", () =>
-  withPage(keepTime, async tab => {
-    await earnCertificate(tab)
-    const names = ["Ministry Night Shift, West Wing", "W".repeat(32), "省".repeat(32), "WWWWWWWWW ".repeat(3), "Jo"]
-    for (const name of names) {
-      await sign(tab, name)
-      for (const [width, media] of [[320, "screen"], [390, "screen"], [1280, "screen"], [710, "print"]]) {
-        await tab.send("Emulation.setDeviceMetricsOverride", { width, height: 640, deviceScaleFactor: 1, mobile: false })
-        await tab.send("Emulation.setEmulatedMedia", { media })
-        assert.deepEqual({ width, ...(await tab.run(nameField)) }, { width, name, hiddenWidth: 0, hiddenHeight: 0 })
-      }
-    }
-  }))
-
-test("a name that's typed quickly outlasts a reload, and shredding leaves it nowhere in the browser", () =>
-  withPage(keepTime, async tab => {
-    await earnCertificate(tab)
-    await sign(tab, "N")
-    for (const text of "orth Wing") await tab.send("Input.insertText", { text })
-    await until(tab, isStored, "North Wing", true)
-    await tab.send("Page.reload")
-    await until(tab, () => document.querySelector(".personnel .name")?.textContent === "North Wing")
-    await click(tab, "Shred my file")
-    await click(tab, "Shred it")
-    await until(tab, isStored, "Nor", false)
-  }))
-
-// Runs in the page, and checks whether any of the browser's stores has this text.
-async function isStored(text, isExpected) {
-  const result = request => new Promise(resolve => (request.onsuccess = () => resolve(request.result)))
-  const has = async value => {
-    if (value instanceof Blob || value instanceof ArrayBuffer || ArrayBuffer.isView(value)) {
-      return has(await new Blob([value]).text())
-    }
-
-    if (typeof value === "string") return value.includes(text)
-    return (await Promise.all(Object.values(value ?? {}).map(has))).includes(true)
-  }
-
-  const stores = [localStorage, sessionStorage]
-  for (const { name } of await indexedDB.databases()) {
-    const database = await result(indexedDB.open(name))
-    for (const store of database.objectStoreNames) {
-      stores.push(await result(database.transaction(store).objectStore(store).getAll()))
-    }
-
-    database.close()
-  }
-
-  return (await has(stores)) === isExpected
-}
-
-// Runs in the page, and gives the name and how many of its pixels are out of view.
-function nameField() {
-  const field = document.querySelector("[aria-label='Your name']")
-  return {
-    name: field.value,
-    hiddenWidth: field.scrollWidth - field.clientWidth,
-    hiddenHeight: field.scrollHeight - field.clientHeight,
-  }
-}
-
 // Runs in the page, and notes each tone that has a path to the speakers.
 function listen() {
   const { connect } = AudioNode.prototype
@@ -201,29 +140,6 @@ async function startTraining(tab) {
   await nextSign(tab)
 }
 
-async function earnCertificate(tab) {
-  await click(tab, "Begin inspection")
-  for (let at = 0; at < 75; at++) {
-    if (at % 25 === 0) await click(tab, "Ready")
-    await nextSign(tab)
-    await sleep(160)
-    await press(tab, (await tab.run(goesLeft)) ? "f" : "j")
-  }
-
-  await until(tab, () => document.querySelector(".bearer") !== null)
-}
-
-function goesLeft() {
-  const rule = document.querySelector(".rule .placard").textContent
-  const clue = { Ink: "red ink", Position: "hanging left", Arrow: "pointing left" }[rule]
-  return document.querySelector(".desk .plate").ariaLabel.includes(clue)
-}
-
-async function sign(tab, text) {
-  await tab.run(() => document.querySelector("[aria-label='Your name']").select())
-  await tab.send("Input.insertText", { text })
-}
-
 async function ledgerTimes(tab) {
   await click(tab, "See all 75 signs")
   const cells = []
@@ -233,56 +149,4 @@ async function ledgerTimes(tab) {
   }
 
   return cells.map(cell => parseInt(cell))
-}
-
-function texts(tab, selector) {
-  return tab.run(selector => [...document.querySelectorAll(selector)].map(match => match.textContent), selector)
-}
-
-// Waits for a function in the page to return something, and returns that.
-async function until(tab, find, ...values) {
-  for (const deadline = Date.now() + 30_000; Date.now() < deadline; await sleep(5)) {
-    const found = await tab.run(find, ...values)
-    if (found) return found
-  }
-
-  assert.fail(`gave up waiting for ${find} ${values}`)
-}
-
-function nextSign(tab) {
-  return until(tab, () => document.querySelector(".desk .hung:not(:has(.stamp))") !== null)
-}
-
-// The middle of the control or picture whose name starts with these words.
-function locate(tab, name) {
-  return until(tab, name => {
-    const controls = [...document.querySelectorAll("button, summary, [role=img]")]
-    const control = controls.find(control => (control.ariaLabel ?? control.textContent).startsWith(name))
-    control?.scrollIntoView({ block: "nearest", behavior: "instant" })
-    const box = control?.getBoundingClientRect()
-    return box && { x: box.x + box.width / 2, y: box.y + box.height / 2 }
-  }, name)
-}
-
-// A press's `timestamp` says when it was made, in seconds since 1970. Without one, it's made now.
-async function click(tab, name, timestamp) {
-  const mouse = { ...(await locate(tab, name)), button: "left", clickCount: 1 }
-  await tab.send("Input.dispatchMouseEvent", { type: "mousePressed", ...mouse, timestamp })
-  await tab.send("Input.dispatchMouseEvent", { type: "mouseReleased", ...mouse })
-}
-
-async function tap(tab, name, timestamp) {
-  const touchPoints = [await locate(tab, name)]
-  await tab.send("Input.dispatchTouchEvent", { type: "touchStart", touchPoints, timestamp })
-  await tab.send("Input.dispatchTouchEvent", { type: "touchEnd", touchPoints: [] })
-}
-
-function focusTray(tab) {
-  return tab.run(() => document.querySelector(".tray").focus())
-}
-
-async function press(tab, key, timestamp) {
-  const text = { Enter: "\r", " ": " " }[key]
-  await tab.send("Input.dispatchKeyEvent", { type: "keyDown", key, text, timestamp })
-  await tab.send("Input.dispatchKeyEvent", { type: "keyUp", key })
 }
