@@ -13,6 +13,19 @@ The page is HTML and SVG, written in Stet. Stet's pages are experimental, and th
     stet test --scripts   # runs its tests, and the scripts in test/
     stet release          # writes the site to site/dist
 
+## Overtime
+
+The 75 signs are one **round**, which is often too short to tell a delay from chance. **Work overtime** adds a freshly dealt round to a certificate, up to five in all.
+
+**Decide how many rounds to work before you look at the result.** Stopping as soon as "provisional" disappears makes a fluke likelier, since every look gives chance another try.
+
+- Any certificate with fewer than five rounds offers overtime, as its main button while the rank is provisional. A notice of no verdict offers none, and nor does a certificate that another tab has shredded.
+- The card before the first sign says whose certificate it is, and which round.
+- A round is saved at its last answer. The certificate keeps its name, its date, its place in the personnel file, its earlier rounds and a verdict. Leaving or reloading sooner asks first, and loses only that round.
+- Rounds from two tabs are both added, and a certificate that's open in another tab follows them. If the certificate is by then shredded or has five rounds, the round becomes an ordinary new inspection, and the page says why.
+- With overtime, the certificate, the printout, the copied result and the personnel file say how many rounds count. The rank, the plots and the rule-by-rule table follow the combined figures. A table gives each round's own, or why it's void, and a chart shows the combined reading delay and its margin after each counted round.
+- The ledger lists every answer with its round, and marks and counts the lapses, even in a void round.
+
 ## Names
 
 - Each certificate has its own name, of up to 32 characters, which is saved with it. Typing on one changes that one alone. All of a name can be read on a phone 320 pixels wide, and on the printout.
@@ -24,12 +37,16 @@ The page is HTML and SVG, written in Stet. Stet's pages are experimental, and th
 
 ## How it measures
 
-A session has three shifts, each of one warm-up sign and 24 timed ones. The 72 timed signs fall into 18 groups of four: three rules, times three kinds of word (helpful, meaningless, misleading), times whether the rule has just changed. Every group has the same four mixes of ink, position and arrow, and under each rule a word goes as often to one tray as to the other.
+A round has three shifts, each of one warm-up sign and 24 timed ones. The 72 timed signs fall into 18 groups of four: three rules, times three kinds of word (helpful, meaningless, misleading), times whether the rule has just changed. Every group has the same four mixes of ink, position and arrow, and under each rule a word goes as often to one tray as to the other.
 
 - The rule shows for 450 ms before every sign, whether or not it has changed. An answer is timed from the frame that draws its sign to the moment that the key or the finger goes down. A press from before that frame is ignored.
 - An answer is **valid** if it's right, isn't the first after a break or a pause, and takes from 150 to 4,000 ms. The answer after a mistake counts like any other, and a verdict needs 54 valid answers. The session pauses if the tab is hidden or the window loses the focus.
+- A round **counts** if it would earn a verdict alone: 54 valid answers, with one in each of its 18 groups. Otherwise it's **void**. A void round uses up one of the five, and is in the ledger and "filed correctly", but in no timing figure or plot.
+- A valid answer is a **lapse** if it took more than twice the median of its round's valid answers with the same rule and switch, whatever their words, itself included. An even number's median is halfway between the middle two. This is done once, and if all of a group's valid answers would be lapses, none of them is. A lapse is still valid, so it never costs a verdict, but its time is in no average, margin or plot. That goes for saved inspections too.
+- People get quicker with practice, so each counted round keeps its own 18 groups.
 - The **reading delay** is the average of the misleading groups, less that of the helpful ones. The **switching delay** is the same for a new rule against a repeated one. Each group has equal weight, so that uneven mistakes don't leak one delay into the other.
-- Each delay has a **margin** of two standard errors. Each compared group brings its own sample variance (with n − 1), divided by its own number of valid answers. A group with just one uses the variance pooled over all 18. Margins are worked out from the answers, for saved inspections too, and averaging certificates narrows them.
+- Each delay has a **margin** of two standard errors. Each compared group brings its own sample variance (with n − 1), divided by its own number of times. A group with just one left uses the variance pooled over its own round's 18. Margins are worked out from the answers, for saved inspections too.
+- In a name's **average**, each certificate weighs as many as its counted rounds, for the margins too.
 - A delay **could be chance** when, as shown and without its sign, it's no more than its margin as shown. The certificate then says so.
 - The **rank** is chosen by the reading delay alone. It's marked **provisional** exactly when that delay could be chance: on the certificate, the printout, the copied result and the personnel file.
 
