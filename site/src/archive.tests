@@ -3,7 +3,7 @@ import random
 import test_tabs { BrowserTab, css, open_tab, role, wait }
 import ./player { play, play_to, seated, text_of }
 import ./rules/filings { Filing }
-import ./rules/inspectors { spread_out, steady_filings, timed_filings }
+import ./rules/inspectors { spread_out, steady_filings, timed_filings, with_one_at }
 
 with test_tabs
 
@@ -467,6 +467,20 @@ test "a rank that could be chance is provisional in the file, on the certificate
   expect (tab.copied() else "").contains("ranks me {rank}. Reading delay: +{reading_ms} ms (±53).")
   tab.set_printing(true)
   expect text_of(tab, ".award strong") == rank
+}
+
+test "a lapse in an old certificate is in the ledger, but in no figure or plot" {
+  tab = lobby_with([saved_text(with_one_at(2900))])
+  tab.store(:local, "name", `"North"`)
+  open_line(tab, 1)
+  expect text_of(tab, ".delay") == "0 ms | 0 ms" and tab.value("Your name") == "North"
+  expect tab.count(css(".by-word circle")) == 71 and tab.count(css(".by-transition circle")) == 71
+  expect text_of(tab, ".by-word text") == "500 | 600"
+  expect text_of(tab, ".ledger dd") == "72 | 0 | 3 | 0 | 0 | 1"
+
+  tab.click("See all 75 signs")
+  marked = tab.texts(css(".ledger tbody tr")).filter(line => line.contains("lapse"))
+  expect marked.size == 1 and marked[0].ends_with("2900 ms Valid, but a lapse")
 }
 
 test "all of a long name shows on a narrow phone" {

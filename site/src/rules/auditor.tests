@@ -1,5 +1,5 @@
-// The README's sums, done another way and with none of the code in samples.stet. Each valid answer
-// is weighed by how many share its group.
+// The README's sums, done another way and with none of the code in samples.stet or lapses.stet.
+// Each time is weighed by how many share its group.
 import ./filings { Filing }
 import ./signs { Rule }
 import ./verdicts { Delay, RuleDelays, Verdict }
@@ -7,7 +7,8 @@ import ./verdicts { Delay, RuleDelays, Verdict }
 data Answer { filing: Filing, group_size: Int, group_mean: F64 }
 
 pub fn audit(filings: [Filing]) -> Verdict {
-  answers = weigh(filings.filter(filing => filing.is_valid()))
+  valid = filings.filter(filing => filing.is_valid())
+  answers = weigh(valid.filter(filing => not is_lapse(filing, valid)))
   worded = answers.filter(answer => answer.filing.trial.wording() is :helpful | :misleading)
   Verdict {
     helpful_ms: average(answers, filing => filing.trial.wording() == :helpful),
@@ -29,14 +30,28 @@ pub fn audit(filings: [Filing]) -> Verdict {
   }
 }
 
-fn weigh(valid: [Filing]) -> List<Answer> {
-  valid.map(filing => {
-    peers = valid.filter(other => {
-      other.trial.rule == filing.trial.rule
-        and other.trial.wording() == filing.trial.wording()
-        and other.transition == filing.transition
-    })
+fn with_same_call(filing: Filing, all: [Filing]) -> List<Filing> {
+  all.filter(
+    other => other.trial.rule == filing.trial.rule and other.transition == filing.transition
+  )
+}
 
+fn group_of(filing: Filing, all: [Filing]) -> List<Filing> {
+  with_same_call(filing, all).filter(other => other.trial.wording() == filing.trial.wording())
+}
+
+fn is_lapse(filing: Filing, valid: [Filing]) -> Bool {
+  // The quickest and the slowest are struck out until just the middle is left.
+  var middle = with_same_call(filing, valid).map(other => other.ms).sorted()
+  while middle.size > 2 { middle = copy middle[1..middle.size - 1] }
+  median = F64(middle.sum()) / F64(middle.size)
+  F64(filing.ms) > 2.0 * median
+    and not group_of(filing, valid).all(peer => F64(peer.ms) > 2.0 * median)
+}
+
+fn weigh(timed: [Filing]) -> List<Answer> {
+  timed.map(filing => {
+    peers = group_of(filing, timed)
     Answer {
       filing,
       group_size: peers.size,

@@ -1,7 +1,7 @@
 // A made-up inspector, whose delays are known.
 import ./deck
 import ./filings { Filing }
-import ./samples { groups }
+import ./samples { Group, groups }
 import ./session { Session }
 
 // Every answer is right. The three rules take 600, 400 and 500 ms. A meaningless word adds 20 ms,
@@ -44,3 +44,21 @@ pub fn timed_filings(
 }
 
 pub fn misfile(edit filing: Filing) { filing.tray = filing.trial.answer().opposite() }
+
+// Gets the last right answer of each of these groups wrong.
+pub fn with_mistakes(take filings: List<Filing>, spoiled: [Group]) -> List<Filing> {
+  for group in spoiled {
+    at = filings.find_last_where(filing => group.has(filing) and filing.is_right())
+    misfile(edit filings[at else panic("a group has four answers")])
+  }
+
+  filings
+}
+
+// Every answer takes `usual_ms`, but for the first misleading sign's.
+pub fn with_one_at(ms: Int, usual_ms: Int = 500) -> List<Filing> {
+  var filings = steady_filings(1).map(filing => Filing { ..filing, ms: usual_ms })
+  at = filings.find_where(filing => filing.trial.wording() == :misleading)
+  filings[at else panic("24 signs mislead")].ms = ms
+  filings
+}

@@ -1,5 +1,6 @@
 // What a session's answers say about the inspector, if they say enough.
 import ./filings { Filing }
+import ./lapses
 import ./samples { Group, Sample, average_ms, groups, margin_ms }
 import ./signs { Rule }
 
@@ -46,6 +47,14 @@ pub fn valid_among(filings: [Filing]) -> List<Filing> {
   }
 
   filings.filter(filing => filing.is_valid())
+}
+
+// The answers of one round whose times are used, if the round's are.
+pub fn timed_among(filings: [Filing]) -> List<Filing> { lapses.set_aside(valid_among(filings)) }
+
+pub fn lapses_among(filings: [Filing]) -> List<Filing> {
+  timed = timed_among(filings)
+  valid_among(filings).filter(filing => not timed.has(filing))
 }
 
 spec fn covers_every_group(valid: [Filing]) -> Bool {
@@ -95,7 +104,7 @@ fn assess_valid(valid: [Filing]) -> Outcome {
     return :none_in(empty)
   }
 
-  :verdict(measure(samples.gather(valid)))
+  :verdict(measure(samples.gather(lapses.set_aside(valid))))
 }
 
 fn measure(all: [Sample]) -> Verdict {

@@ -1,6 +1,8 @@
 import random
 import ./auditor
-import ./inspectors { misfile, spread_out, steady_filings, timed_filings }
+import ./inspectors {
+  misfile, spread_out, steady_filings, timed_filings, with_mistakes, with_one_at,
+}
 
 fn verdict_of(filings: [Filing]) -> Verdict {
   :verdict(verdict) = assess(filings) else panic("there's no verdict")
@@ -105,18 +107,13 @@ test "a group with one valid answer uses the variance of all 18" {
   expect verdict_of(filings).switching == Delay { ms: 0, margin_ms: 39 }
 }
 
-fn with_one_slower(by_ms: Int) -> Verdict {
-  var filings = timed_filings()
-  at = filings.find_where(filing => filing.trial.wording() == :misleading)
-  filings[at else panic("24 signs mislead")].ms += by_ms
-  verdict_of(filings)
-}
+fn with_one_quicker(by_ms: Int) -> Verdict { verdict_of(with_one_at(4000 - by_ms, usual_ms: 4000)) }
 
-// One answer that's d ms slower than the rest gives margins of d / 12 and d / 18.
+// One answer that's d ms quicker than the rest gives margins of d / 12 and d / 18.
 test "a margin that ends in exactly a half is rounded up" {
   for ms in 0..150 {
-    expect with_one_slower(12 * ms + 6).reading.margin_ms == ms + 1
-    expect with_one_slower(18 * ms + 9).switching.margin_ms == ms + 1
+    expect with_one_quicker(12 * ms + 6).reading.margin_ms == ms + 1
+    expect with_one_quicker(18 * ms + 9).switching.margin_ms == ms + 1
   }
 }
 
@@ -162,6 +159,36 @@ test "every figure matches the auditor's, for an erratic inspector" (seed: Int) 
   filings = with_erratic_times(seed)
   if assess(filings) is :none_in(_) { return }
   expect verdict_of(filings) == auditor.audit(filings)
+}
+
+test "an answer at twice the median is averaged, and one that's any slower is a lapse" {
+  expect verdict_of(with_one_at(1000)).reading == Delay { ms: 21, margin_ms: 42 }
+  expect lapses_among(with_one_at(1000)).is_empty()
+  expect verdict_of(with_one_at(1001)).reading == Delay { ms: 0, margin_ms: 0 }
+  expect valid_among(with_one_at(1001)).size == 72 and lapses_among(with_one_at(1001)).size == 1
+}
+
+test "a lapse can be one of the 54 valid answers that a verdict needs" {
+  filings = with_mistakes(with_one_at(2900), groups)
+  expect valid_among(filings).size == 54 and lapses_among(filings).size == 1
+  expect verdict_of(filings).reading == Delay { ms: 0, margin_ms: 0 }
+}
+
+test "a long reading delay is no lapse" {
+  filings = timed_filings(misleading: [1200; 4])
+  expect lapses_among(filings).is_empty() and verdict_of(filings).reading.ms == 700
+}
+
+test "a long switching delay is no lapse, and hides none" {
+  var filings = timed_filings()
+  for edit filing in filings {
+    filing.ms = if filing.transition == :new_rule { 1200 } else { 400 }
+  }
+
+  at = filings.find_where(filing => filing.transition == :same_rule)
+  filings[at else panic("36 signs keep the rule")].ms = 801
+  expect lapses_among(filings).map(filing => filing.ms) == [801]
+  expect verdict_of(filings).switching == Delay { ms: 800, margin_ms: 0 }
 }
 
 expect assess([]) == :too_few(0)

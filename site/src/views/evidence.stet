@@ -1,4 +1,4 @@
-// The valid answers as dots on one scale of time, sorted first by word and then by transition.
+// The averaged answers as dots on one scale of time, sorted first by word and then by transition.
 import ../rules/axes { Axis }
 import ../rules/filings { Filing }
 import ../rules/findings
@@ -9,22 +9,22 @@ import ../rules/verdicts { Verdict }
 data Strip { key label: Text, average_ms: Int, times: List<Int> }
 
 pub view Evidence(filings: List<Filing>, verdict: Verdict) {
-  valid = verdicts.valid_among(filings)
-  axis = axes.spanning(valid.map(filing => filing.ms)) else return
+  timed = verdicts.timed_among(filings)
+  axis = axes.spanning(timed.map(filing => filing.ms)) else return
   by_word: List<Strip> = [
-    worded(valid, :helpful, verdict.helpful_ms),
-    worded(valid, :meaningless, verdict.meaningless_ms),
-    worded(valid, :misleading, verdict.misleading_ms),
+    worded(timed, :helpful, verdict.helpful_ms),
+    worded(timed, :meaningless, verdict.meaningless_ms),
+    worded(timed, :misleading, verdict.misleading_ms),
   ]
   by_transition: List<Strip> = [
-    following(valid, :same_rule, verdict.same_rule_ms),
-    following(valid, :new_rule, verdict.new_rule_ms),
+    following(timed, :same_rule, verdict.same_rule_ms),
+    following(timed, :new_rule, verdict.new_rule_ms),
   ]
 
   <section class="paper">
     <h2>"The evidence"</h2>
     <p class="note">
-      "Each dot is one of your {valid.size} valid answers, and each bar is an average. "
+      "Each dot is one of the {timed.size} answers whose times count, and each bar is an average. "
       "The gold band is the delay."
     </p>
     <Plot
@@ -48,13 +48,13 @@ pub view Evidence(filings: List<Filing>, verdict: Verdict) {
   </section>
 }
 
-fn worded(valid: [Filing], wording: Wording, average_ms: Int) -> Strip {
-  chosen = valid.filter(filing => filing.trial.wording() == wording)
+fn worded(timed: [Filing], wording: Wording, average_ms: Int) -> Strip {
+  chosen = timed.filter(filing => filing.trial.wording() == wording)
   Strip { label: wording.label, average_ms, times: chosen.map(filing => filing.ms) }
 }
 
-fn following(valid: [Filing], transition: Transition, average_ms: Int) -> Strip {
-  chosen = valid.filter(filing => filing.transition == transition)
+fn following(timed: [Filing], transition: Transition, average_ms: Int) -> Strip {
+  chosen = timed.filter(filing => filing.transition == transition)
   Strip { label: transition.label, average_ms, times: chosen.map(filing => filing.ms) }
 }
 

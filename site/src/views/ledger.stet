@@ -8,14 +8,14 @@ import ./wall { Wall }
 data Line { number: Int, rule: Text, word: Text, after: Text, ms: Int, standing: Text }
 Line is fields.Fields
 
-fn line_for(number: Int, filing: Filing) -> Line {
+fn line_for(number: Int, filing: Filing, is_lapse: Bool) -> Line {
   Line {
     number,
     rule: filing.trial.rule.label,
     word: filing.trial.wording().label,
     after: filing.transition.label,
     ms: filing.ms,
-    standing: filing.standing().label,
+    standing: if is_lapse { "Valid, but a lapse" } else { filing.standing().label },
   }
 }
 
@@ -30,7 +30,8 @@ const columns: List<data_table.Column> = [
 ]
 
 pub view Ledger(answers: List<Filing>) {
-  live lines = List.filled_by(answers.size, at => line_for(at + 1, answers[at]))
+  live lapses = verdicts.lapses_among(answers)
+  live lines = List.filled_by(answers.size, at => line_for(at + 1, answers[at], @lapses.has(answers[at])))
   live table = data_table.table(@lines, line => "{line.number}", columns)
 
   <section class="paper ledger">
@@ -42,11 +43,16 @@ pub view Ledger(answers: List<Filing>) {
           <dd>"{answers.count(filing => filing.standing() == standing)}"</dd>
         </div>
       }
+      <div><dt>"Lapses"</dt><dd>"{@lapses.size}"</dd></div>
     </dl>
     <p class="note">
       "An answer is valid if it’s right, isn’t the first after a break or a pause, and takes from "
       "{quickest_ms} to {slowest_ms.with_commas()} ms. A verdict needs {fewest_valid} of them, with "
       "at least one for every mix of rule, word and switch."
+    </p>
+    <p class="note">
+      "A lapse took more than twice its round’s median for that rule and switch, unless its whole "
+      "mix did. It’s counted among the valid answers, but its time is set aside."
     </p>
     <details>
       <summary>"See all {answers.size} signs"</summary>

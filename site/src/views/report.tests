@@ -65,8 +65,9 @@ test "the ledger says why each answer was set aside" {
   }
 
   wait(2s)
-  expect text_of(tab, ".ledger dt") == "Valid | Wrong tray | Warm-up | Too hasty | Too slow"
-  expect text_of(tab, ".ledger dd") == "65 | 3 | 4 | 1 | 2"
+  expect text_of(tab, ".ledger dt")
+    == "Valid | Wrong tray | Warm-up | Too hasty | Too slow | Lapses"
+  expect text_of(tab, ".ledger dd") == "65 | 3 | 4 | 1 | 2 | 0"
 
   tab.click("See all 75 signs")
   expect tab.texts(css(".ledger .plate text")) == seen[..25].map(sign => sign.word)
