@@ -1,23 +1,31 @@
 // The README's sums, done another way and with none of the code in samples.stet or lapses.stet.
 // Each time is weighed by how many share its group.
 import ./filings { Filing }
-import ./signs { Rule }
+import ./signs { Rule, Wording }
 import ./verdicts { Delay, RuleDelays, Verdict }
 
 data Answer { filing: Filing, group_size: Int, group_mean: F64 }
 
-pub fn audit(filings: [Filing]) -> Verdict {
-  valid = filings.filter(filing => filing.is_valid())
-  answers = weigh(valid.filter(filing => not is_lapse(filing, valid)))
-  worded = answers.filter(answer => answer.filing.trial.wording() is :helpful | :misleading)
+pub fn audit(rounds: [List<Filing>]) -> Verdict? {
+  var counted = List<List<Answer>>()
+  for filings in rounds {
+    valid = filings.filter(filing => filing.is_valid())
+    mixes = Set.of(valid.map(filing => (filing.trial.rule, filing.trial.wording(), filing.transition)))
+    if valid.size < 54 or mixes.size < 18 { continue }
+    counted.push(weigh(valid.filter(filing => not is_lapse(filing, valid))))
+  }
+
+  if counted.is_empty() { return none }
+  answers = counted.flat_map(round => round)
   Verdict {
+    counted_rounds: counted.size,
     helpful_ms: average(answers, filing => filing.trial.wording() == :helpful),
     meaningless_ms: average(answers, filing => filing.trial.wording() == :meaningless),
     misleading_ms: average(answers, filing => filing.trial.wording() == :misleading),
     same_rule_ms: average(answers, filing => filing.transition == :same_rule),
     new_rule_ms: average(answers, filing => filing.transition == :new_rule),
-    reading: Delay { ms: reading(answers), margin_ms: margin(answers, worded, 6) },
-    switching: Delay { ms: switching(answers), margin_ms: margin(answers, answers, 9) },
+    reading: Delay { ms: reading(answers), margin_ms: margin(counted, [:helpful, :misleading], 6 * counted.size) },
+    switching: Delay { ms: switching(answers), margin_ms: margin(counted, Wording.all, 9 * counted.size) },
     by_rule: Rule.all.map(rule => {
       own = answers.filter(answer => answer.filing.trial.rule == rule)
       RuleDelays {
@@ -80,13 +88,17 @@ fn switching(answers: [Answer]) -> Int {
 
 // A delay is a weighted sum of times, so each answer adds its share of its group's variance, times
 // its weight squared.
-fn margin(all: [Answer], compared: [Answer], groups_a_side: Int) -> Int {
-  pooled = all.sum(squared_deviation) / F64(all.size - 18)
-  variance = compared.sum(answer => {
-    size = answer.group_size
-    spread = if size == 1 { pooled } else { squared_deviation(answer) * F64(size) / F64(size - 1) }
-    spread / square(F64(groups_a_side * size))
-  })
+fn margin(rounds: [List<Answer>], compared: [Wording], groups_a_side: Int) -> Int {
+  var variance = 0.0
+  for round in rounds {
+    pooled = round.sum(squared_deviation) / F64(round.size - 18)
+    for answer in round {
+      if not compared.has(answer.filing.trial.wording()) { continue }
+      size = answer.group_size
+      spread = if size == 1 { pooled } else { squared_deviation(answer) * F64(size) / F64(size - 1) }
+      variance += spread / square(F64(groups_a_side * size))
+    }
+  }
 
   standard_error = variance.sqrt()
   (2.0 * standard_error).round().to_int() else panic("a margin is a finite number")

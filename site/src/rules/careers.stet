@@ -2,7 +2,7 @@
 import json { Json }
 import unicode
 import ./filings { Filing }
-import ./samples { mean, whole }
+import ./samples { whole }
 import ./verdicts { Delay, Verdict }
 
 // No figures are kept, so every verdict on show comes from `assess`. The name is none on a notice
@@ -80,19 +80,21 @@ fn by_name(certificates: [Certificate]) -> Map<Text, List<Certificate>> {
 }
 
 fn career_of(own: [Certificate]) -> Career {
+  found = own.map(certificate => certificate.verdict)
   Career {
     name: own[0].name,
     certificates: own.size,
-    reading: average(own.map(certificate => certificate.verdict.reading)),
-    switching: average(own.map(certificate => certificate.verdict.switching)),
+    reading: average(found.map(verdict => (verdict.reading, verdict.counted_rounds))),
+    switching: average(found.map(verdict => (verdict.switching, verdict.counted_rounds))),
   }
 }
 
 // The errors of separate sessions partly cancel, so the margin narrows as they add up.
-fn average(delays: [Delay]) -> Delay {
-  squares = delays.sum(delay => F64(delay.margin_ms * delay.margin_ms))
+fn average(weighted: [(Delay, Int)]) -> Delay {
+  total = F64(weighted.sum(((_, weight)) => weight))
+  squares = weighted.sum(((delay, weight)) => F64((weight * delay.margin_ms).pow(2)))
   Delay {
-    ms: whole(mean(delays.map(delay => F64(delay.ms)))),
-    margin_ms: whole(squares.sqrt() / F64(delays.size)),
+    ms: whole(F64(weighted.sum(((delay, weight)) => weight * delay.ms)) / total),
+    margin_ms: whole(squares.sqrt() / total),
   }
 }

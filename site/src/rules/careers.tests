@@ -2,7 +2,12 @@ import ./inspectors { steady_filings }
 
 test "two delays average out, with a narrower margin than either" {
   delays = [Delay { ms: -10, margin_ms: 60 }, Delay { ms: 90, margin_ms: 80 }]
-  expect average(delays) == Delay { ms: 40, margin_ms: 50 }
+  expect average(delays.map(delay => (delay, 1))) == Delay { ms: 40, margin_ms: 50 }
+}
+
+test "a delay from two rounds weighs twice as much, and so does its margin" {
+  weighted = [(Delay { ms: 50, margin_ms: 37 }, 2), (Delay { ms: 20, margin_ms: 0 }, 1)]
+  expect average(weighted) == Delay { ms: 40, margin_ms: 25 }
 }
 
 fn inspection_with(reading_ms: Int) -> Inspection {

@@ -62,3 +62,9 @@ pub fn with_one_at(ms: Int, usual_ms: Int = 500) -> List<Filing> {
   filings[at else panic("24 signs mislead")].ms = ms
   filings
 }
+
+// Alone, this gives a reading delay of 50 ms, give or take 53.
+pub fn uneven_round() -> List<Filing> { timed_filings(misleading: spread_out) }
+
+// This has 53 valid answers.
+pub fn void_round() -> List<Filing> { with_mistakes(timed_filings(), groups + [groups[0]]) }

@@ -60,16 +60,19 @@ pub fn average_ms(samples: [Sample], is_chosen: fn(Group) -> Bool) -> Int {
 
 // Twice the standard error of the difference between two halves of the compared groups. Chance
 // alone moves that difference further in about one session out of twenty.
-pub fn margin_ms(samples: [Sample], is_compared: fn(Group) -> Bool) -> Int {
-  compared = samples.filter(sample => is_compared(sample.group))
-  weight = 2.0 / F64(compared.size)
-  squared_errors = compared.sum(sample => {
-    // A lone answer has no spread of its own, so it borrows that of all the groups.
-    variance = pooled_variance(if sample.times.size == 1 { samples } else { [sample] })
-    variance / F64(sample.times.size)
+pub fn margin_ms(rounds: [List<Sample>], is_compared: fn(Group) -> Bool) -> Int {
+  squared_errors = rounds.flat_map(round => {
+    round.filter(sample => is_compared(sample.group)).map(sample => squared_error(sample, round))
   })
 
-  whole(2.0 * weight * squared_errors.sqrt())
+  weight = 2.0 / F64(squared_errors.size)
+  whole(2.0 * weight * squared_errors.sum().sqrt())
+}
+
+fn squared_error(sample: Sample, round: [Sample]) -> F64 {
+  // A lone answer has no spread of its own, so it borrows that of all its round's groups.
+  variance = pooled_variance(if sample.times.size == 1 { round } else { [sample] })
+  variance / F64(sample.times.size)
 }
 
 // How much the times vary inside their groups, which neither reading nor switching explains.
@@ -82,7 +85,7 @@ fn pooled_variance(samples: [Sample]) -> F64 {
   squares / F64(samples.sum(sample => sample.times.size - 1))
 }
 
-pub fn mean(numbers: [F64]) -> F64 {
+fn mean(numbers: [F64]) -> F64 {
   require not numbers.is_empty()
 
   numbers.sum() / F64(numbers.size)

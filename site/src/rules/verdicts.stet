@@ -1,4 +1,4 @@
-// What a session's answers say about the inspector, if they say enough.
+// What the answers of one or more rounds say about the inspector, if they say enough.
 import ./filings { Filing }
 import ./lapses
 import ./samples { Group, Sample, average_ms, groups, margin_ms }
@@ -12,6 +12,7 @@ pub data Delay { ms: Int, margin_ms: Int }
 pub data RuleDelays { rule: Rule, average_ms: Int, reading_ms: Int, switching_ms: Int }
 
 pub data Verdict {
+  counted_rounds: Int,
   helpful_ms: Int,
   meaningless_ms: Int,
   misleading_ms: Int,
@@ -36,7 +37,21 @@ pub fn assess(filings: [Filing]) -> Outcome {
     :verdict(_) => true
   }
 
-  assess_valid(valid_among(filings))
+  refusal(valid_among(filings)) else Outcome.verdict(measure([timed_among(filings)]))
+}
+
+// A round that doesn't count is void.
+pub fn counts(round: [Filing]) -> Bool { refusal(valid_among(round)) is none }
+
+// What the rounds that count say together.
+pub fn combine(rounds: [List<Filing>]) -> Verdict? {
+  timed = timed_by_round(rounds)
+  if timed.is_empty() { none } else { measure(timed) }
+}
+
+// All the answers that are averaged or plotted.
+pub fn timed_by_round(rounds: [List<Filing>]) -> List<List<Filing>> {
+  rounds.filter(round => counts(round)).map(round => timed_among(round))
 }
 
 pub fn valid_among(filings: [Filing]) -> List<Filing> {
@@ -92,23 +107,23 @@ proof fn valid_answers_are_right(filings: [Filing]) {
   if filings.size > 0 { valid_answers_are_right(filings[..filings.size - 1]) }
 }
 
-fn assess_valid(valid: [Filing]) -> Outcome {
-  claim (result is :verdict(_)) == (valid.size >= 54 and covers_every_group(valid))
-  claim if result is :too_few(count) { count == valid.size < 54 }
-  claim if result is :none_in(group) {
+fn refusal(valid: [Filing]) -> Outcome? {
+  claim (result is none) == (valid.size >= 54 and covers_every_group(valid))
+  claim if result is some(:too_few(count)) { count == valid.size < 54 }
+  claim if result is some(:none_in(group)) {
     groups.has(group) and not valid.any(filing => group.has(filing))
   }
 
   if valid.size < fewest_valid { return :too_few(valid.size) }
-  if groups.first_where(group => not valid.any(filing => group.has(filing))) is some(empty) {
-    return :none_in(empty)
-  }
-
-  :verdict(measure(samples.gather(lapses.set_aside(valid))))
+  :none_in(try groups.first_where(group => not valid.any(filing => group.has(filing))))
 }
 
-fn measure(all: [Sample]) -> Verdict {
+// People get quicker with practice, so each round keeps its own groups.
+fn measure(timed: [List<Filing>]) -> Verdict {
+  rounds = timed.map(round => samples.gather(round))
+  all = rounds.flat_map(round => round)
   Verdict {
+    counted_rounds: rounds.size,
     helpful_ms: average_ms(all, group => group.wording == :helpful),
     meaningless_ms: average_ms(all, group => group.wording == :meaningless),
     misleading_ms: average_ms(all, group => group.wording == :misleading),
@@ -116,9 +131,9 @@ fn measure(all: [Sample]) -> Verdict {
     new_rule_ms: average_ms(all, group => group.transition == :new_rule),
     reading: Delay {
       ms: reading_ms(all),
-      margin_ms: margin_ms(all, group => group.wording != :meaningless),
+      margin_ms: margin_ms(rounds, group => group.wording != :meaningless),
     },
-    switching: Delay { ms: switching_ms(all), margin_ms: margin_ms(all, _ => true) },
+    switching: Delay { ms: switching_ms(all), margin_ms: margin_ms(rounds, _ => true) },
     by_rule: Rule.all.map(rule => measure_rule(all, rule)),
   }
 }

@@ -1,7 +1,8 @@
 import random
 import ./auditor
 import ./inspectors {
-  misfile, spread_out, steady_filings, timed_filings, with_mistakes, with_one_at,
+  misfile, spread_out, steady_filings, timed_filings, uneven_round, void_round, with_mistakes,
+  with_one_at,
 }
 
 fn verdict_of(filings: [Filing]) -> Verdict {
@@ -10,6 +11,7 @@ fn verdict_of(filings: [Filing]) -> Verdict {
 }
 
 const steady = Verdict {
+  counted_rounds: 1,
   helpful_ms: 565,
   meaningless_ms: 585,
   misleading_ms: 645,
@@ -158,7 +160,41 @@ fn with_erratic_times(seed: Int) -> List<Filing> {
 test "every figure matches the auditor's, for an erratic inspector" (seed: Int) {
   filings = with_erratic_times(seed)
   if assess(filings) is :none_in(_) { return }
-  expect verdict_of(filings) == auditor.audit(filings)
+  expect verdict_of(filings) == auditor.audit([filings])
+}
+
+test "so does every combined figure, whichever rounds are void" (seed: u32) {
+  var rng = random.new(seed), rounds = List<List<Filing>>()
+  for at in 0..rng.between(1, 5) {
+    var round = with_erratic_times(Int(seed) + at)
+    for _ in 0..rng.below(12) { misfile(edit round[rng.below(75)]) }
+    rounds.push(round)
+  }
+
+  expect combine(rounds) == auditor.audit(rounds)
+}
+
+test "each round narrows the margin" {
+  margins = List.filled_by(5, at => combine(List.filled(at + 1, uneven_round()))?.reading.margin_ms)
+  expect margins == [53, 37, 30, 26, 24]
+  expect combine([uneven_round(), uneven_round()])?.switching == Delay { ms: 0, margin_ms: 25 }
+}
+
+test "getting quicker with practice changes neither a delay nor its margin" {
+  misleading = groups.filter(group => group.wording == :misleading)
+  slow = timed_filings(helpful: [700; 4], meaningless: [700; 4], misleading: [740; 4])
+  quick = with_mistakes(timed_filings(misleading: [540; 4]), misleading + misleading)
+  verdict = combine([slow, quick]) else panic("both rounds count")
+  expect (verdict.helpful_ms, verdict.misleading_ms) == (600, 640)
+  expect verdict.reading == Delay { ms: 40, margin_ms: 0 }
+}
+
+test "a round counts with 54 valid answers, and is void with 53 or with an empty group" {
+  barely = with_mistakes(timed_filings(), groups)
+  expect combine([uneven_round(), barely])?.reading == Delay { ms: 25, margin_ms: 26 }
+  for void in [void_round(), with_mistakes(timed_filings(), [groups[0]; 4])] {
+    expect combine([uneven_round(), void]) == verdict_of(uneven_round())
+  }
 }
 
 test "an answer at twice the median is averaged, and one that's any slower is a lapse" {
