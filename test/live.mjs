@@ -145,7 +145,7 @@ async function ledgerTimes(tab) {
   const cells = []
   for (const page of [1, 2, 3]) {
     await click(tab, `Page ${page}`)
-    cells.push(...(await texts(tab, ".ledger tbody td:nth-child(6)")))
+    cells.push(...(await texts(tab, ".ledger tbody td:nth-child(7)")))
   }
 
   return cells.map(cell => parseInt(cell))

@@ -26,7 +26,7 @@ view Page() {
     match office.screen {
       :lobby => <Lobby/>
       :desk(sitting) => <Desk sitting={sitting}/>
-      :report(entry) => <Report id={entry.id} inspection={entry.inspection}/>
+      :report(entry) => <Report entry={entry}/>
     }
     <dialog.ConfirmDialog/>
     <toasts.ToastList class="messages"/>

@@ -1,9 +1,8 @@
-// What this browser remembers: finished inspections, and the names on their certificates.
+// What this browser remembers: finished rounds, and the names on their certificates.
 import page
 import storage
 import ./rules/careers { Inspection }
-
-pub data Entry { id: Text, inspection: Inspection }
+import ./rules/overtime { Entry }
 
 live saved = storage.records<Inspection>("inspections")
 
@@ -11,13 +10,12 @@ live saved = storage.records<Inspection>("inspections")
 live saved_name = storage.slot<Text>("name", "")
 pub live shared_name = @saved_name.value
 
-// The newest comes first.
-pub live entries = @saved.all
-  .map((id, inspection) => Entry { id, inspection })
-  .sorted_by(entry => entry.inspection.finished_at)
-  .reversed()
+live by_id = overtime.collate(@saved.all)
 
-pub live certificates = @entries.filter_map(entry => entry.inspection.certificate(@shared_name))
+// The newest comes first.
+pub live entries = @by_id.values().sorted_by(entry => entry.inspection.finished_at).reversed()
+
+pub live certificates = @entries.filter_map(entry => entry.certificate(@shared_name))
 pub live unreadable_count = @saved.unreadable.size
 pub live is_unavailable = @saved.is_unavailable
 

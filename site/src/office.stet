@@ -1,9 +1,10 @@
 // Where the inspector is, and the clock that moves a session along.
 import router
-import ./archive { Entry }
+import ./archive
 import ./rules/careers { Inspection }
 import ./rules/deck
 import ./rules/lessons { course }
+import ./rules/overtime { Entry }
 import ./rules/session { Session }
 import ./rules/signs { Side }
 import ./sounds

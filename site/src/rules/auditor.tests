@@ -10,7 +10,8 @@ pub fn audit(rounds: [List<Filing>]) -> Verdict? {
   var counted = List<List<Answer>>()
   for filings in rounds {
     valid = filings.filter(filing => filing.is_valid())
-    mixes = Set.of(valid.map(filing => (filing.trial.rule, filing.trial.wording(), filing.transition)))
+    mixes =
+      Set.of(valid.map(filing => (filing.trial.rule, filing.trial.wording(), filing.transition)))
     if valid.size < 54 or mixes.size < 18 { continue }
     counted.push(weigh(valid.filter(filing => not is_lapse(filing, valid))))
   }
@@ -24,8 +25,14 @@ pub fn audit(rounds: [List<Filing>]) -> Verdict? {
     misleading_ms: average(answers, filing => filing.trial.wording() == :misleading),
     same_rule_ms: average(answers, filing => filing.transition == :same_rule),
     new_rule_ms: average(answers, filing => filing.transition == :new_rule),
-    reading: Delay { ms: reading(answers), margin_ms: margin(counted, [:helpful, :misleading], 6 * counted.size) },
-    switching: Delay { ms: switching(answers), margin_ms: margin(counted, Wording.all, 9 * counted.size) },
+    reading: Delay {
+      ms: reading(answers),
+      margin_ms: margin(counted, [:helpful, :misleading], 6 * counted.size),
+    },
+    switching: Delay {
+      ms: switching(answers),
+      margin_ms: margin(counted, Wording.all, 9 * counted.size),
+    },
     by_rule: Rule.all.map(rule => {
       own = answers.filter(answer => answer.filing.trial.rule == rule)
       RuleDelays {
@@ -95,7 +102,12 @@ fn margin(rounds: [List<Answer>], compared: [Wording], groups_a_side: Int) -> In
     for answer in round {
       if not compared.has(answer.filing.trial.wording()) { continue }
       size = answer.group_size
-      spread = if size == 1 { pooled } else { squared_deviation(answer) * F64(size) / F64(size - 1) }
+      spread = if size == 1 {
+        pooled
+      } else {
+        squared_deviation(answer) * F64(size) / F64(size - 1)
+      }
+
       variance += spread / square(F64(groups_a_side * size))
     }
   }

@@ -5,14 +5,21 @@ import ./filings { Filing }
 import ./samples { whole }
 import ./verdicts { Delay, Verdict }
 
-// No figures are kept, so every verdict on show comes from `assess`. The name is none on a notice
-// of no verdict, and on a certificate from when a browser had one name for them all.
-pub data Inspection { finished_at: Moment, filings: List<Filing>, name: Text? = none }
+// One round, as it's saved. No figures are kept, so every verdict on show is worked out afresh. The
+// name is none on a notice of no verdict, and on a certificate from when a browser had one name for
+// them all.
+pub data Inspection {
+  finished_at: Moment,
+  filings: List<Filing>,
+  name: Text? = none,
+  posting: Posting? = none,
+}
+
 pub Inspection is Json
 
-pub fn Inspection.verdict(self) -> Verdict? {
-  if verdicts.assess(@filings) is :verdict(verdict) { verdict } else { none }
-}
+// Says that a round is overtime on the certificate with this id. A later round has a higher serial.
+pub data Posting { certificate: Text, serial: Int }
+pub Posting is Json
 
 pub fn Inspection.bearer(self, shared_name: Str) -> Text { @name else shared_name }
 
@@ -24,14 +31,10 @@ pub fn Inspection.sign(edit self, name: Str) {
 }
 
 pub fn Inspection.inherit_name(edit self, newest_first: [Certificate]) {
-  if @verdict() is not none { @sign(newest_first.first()?.name else "") }
+  if verdicts.counts(@filings) { @sign(newest_first.first()?.name else "") }
 }
 
 pub data Certificate { name: Text, verdict: Verdict }
-
-pub fn Inspection.certificate(self, shared_name: Str) -> Certificate? {
-  Certificate { name: @bearer(shared_name), verdict: try @verdict() }
-}
 
 pub data Career { name: Text, certificates: Int, reading: Delay, switching: Delay }
 

@@ -1,4 +1,5 @@
 import ./inspectors { steady_filings }
+import ./overtime { Entry }
 
 test "two delays average out, with a narrower margin than either" {
   delays = [Delay { ms: -10, margin_ms: 60 }, Delay { ms: 90, margin_ms: 80 }]
@@ -15,7 +16,8 @@ fn inspection_with(reading_ms: Int) -> Inspection {
 }
 
 fn signed(name: Str, reading_ms: Int) -> Certificate {
-  inspection_with(reading_ms).certificate(name) else panic("a steady inspector gets a verdict")
+  entry = Entry { id: "", inspection: inspection_with(reading_ms) }
+  entry.certificate(name) else panic("a steady inspector gets a verdict")
 }
 
 test "each name has its own average, and someone who's called Unnamed isn't a blank" {

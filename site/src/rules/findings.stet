@@ -41,11 +41,19 @@ pub fn confidence(delay: Delay) -> Text {
   "Give or take {delay.margin_ms} ms, {reading}."
 }
 
+// Without overtime, there's nothing to say.
+pub fn rounds_that_count(verdict: Verdict, worked: Int) -> Text? {
+  if worked == 1 { return none }
+  verb = if verdict.counted_rounds == 1 { "counts" } else { "count" }
+  "{verdict.counted_rounds} of {worked} rounds {verb}"
+}
+
 // The certificate in a sentence or two, for a friend.
-pub fn boast(verdict: Verdict) -> Text {
+pub fn boast(verdict: Verdict, worked: Int) -> Text {
+  rounds = rounds_that_count(verdict, worked).map(words => "{words}. ") else ""
   "The Ministry of Signs ranks me {rank_title(verdict.reading)}. "
     + "Reading delay: {with_margin(verdict.reading)}. Switching delay: {with_margin(verdict.switching)}. "
-    + "Do not read this message."
+    + "{rounds}Do not read this message."
 }
 
 fn with_margin(delay: Delay) -> Text { "{signed_ms(delay.ms)} (±{delay.margin_ms})" }

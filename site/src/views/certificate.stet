@@ -1,22 +1,24 @@
 // The paper that the Ministry issues: a certificate, or a notice that there won't be one.
 import locale
 import ../archive
-import ../rules/careers { Inspection }
 import ../rules/filings { count_right }
 import ../rules/findings
+import ../rules/overtime { Entry }
 import ../rules/verdicts { Delay, Outcome, Verdict }
 
-pub view Certificate(id: Str, inspection: Inspection, outcome: Outcome) {
+pub view Certificate(entry: Entry, outcome: Outcome) {
+  answers = entry.rounds().flat_map(round => round)
+
   <article class="certificate">
-    <p class="eyebrow">"Ministry of Signs · {locale.moment_date(inspection.finished_at)}"</p>
+    <p class="eyebrow">"Ministry of Signs · {locale.moment_date(entry.inspection.finished_at)}"</p>
     match outcome {
-      :verdict(verdict) => <Award id={id} verdict={verdict}/>
+      :verdict(verdict) => <Award id={entry.id} verdict={verdict} worked={entry.round_count()}/>
       :too_few(valid) => <Refusal reason={findings.why_too_few(valid)}/>
       :none_in(group) => <Refusal reason={findings.why_none_in(group)}/>
     }
     <footer>
       <p class="score">
-        <b>"{count_right(inspection.filings)} of {inspection.filings.size}"</b>
+        <b>"{count_right(answers)} of {answers.size}"</b>
         <span>"filed correctly"</span>
       </p>
       <Seal/>
@@ -25,7 +27,7 @@ pub view Certificate(id: Str, inspection: Inspection, outcome: Outcome) {
   </article>
 }
 
-view Award(id: Str, verdict: Verdict) {
+view Award(id: Str, verdict: Verdict, worked: Int) {
   <h1 tabindex="-1" autofocus>"Certificate of Involuntary Reading"</h1>
   <Bearer id={id}/>
   <p class="award">
@@ -34,6 +36,9 @@ view Award(id: Str, verdict: Verdict) {
     <i>{findings.citation(verdict.reading)}</i>
   </p>
   <Delays reading={verdict.reading} switching={verdict.switching}/>
+  if findings.rounds_that_count(verdict, worked) is some(words) {
+    <p class="counted">"With overtime, {words}."</p>
+  }
 }
 
 view Bearer(id: Str) {

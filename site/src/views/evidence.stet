@@ -8,8 +8,8 @@ import ../rules/verdicts { Verdict }
 
 data Strip { key label: Text, average_ms: Int, times: List<Int> }
 
-pub view Evidence(filings: List<Filing>, verdict: Verdict) {
-  timed = verdicts.timed_among(filings)
+pub view Evidence(rounds: List<List<Filing>>, verdict: Verdict) {
+  timed = verdicts.timed_by_round(rounds).flat_map(round => round)
   axis = axes.spanning(timed.map(filing => filing.ms)) else return
   by_word: List<Strip> = [
     worded(timed, :helpful, verdict.helpful_ms),
@@ -42,8 +42,8 @@ pub view Evidence(filings: List<Filing>, verdict: Verdict) {
       axis={axis}
     />
     <p class="note">
-      "An average gives equal weight to every mix of rule, word and switch, however many of its "
-      "answers were valid. That keeps one delay out of the other."
+      "An average gives equal weight to every mix of rule, word and switch in each round that "
+      "counts, however many of its answers were valid. That keeps one delay out of the other."
     </p>
   </section>
 }

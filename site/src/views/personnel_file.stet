@@ -4,10 +4,11 @@ import locale
 import unicode
 import extra/data_table { column }
 import widgets/dialog
-import ../archive { Entry }
+import ../archive
 import ../office
-import ../rules/careers { Career, Inspection }
+import ../rules/careers { Career }
 import ../rules/findings { signed_ms }
+import ../rules/overtime { Entry }
 import ./certificate { Delays }
 
 data Line {
@@ -15,21 +16,23 @@ data Line {
   date: Text,
   name: Text = "–",
   rank: Text = "No verdict",
+  counted: Text? = none,
   reading: Text = "–",
   switching: Text = "–",
 }
 
 Line is fields.Fields
 
-fn line_for(id: Str, inspection: Inspection) -> Line {
-  date = locale.date_time(inspection.finished_at)
-  certificate = inspection.certificate(archive.shared_name) else return Line { id, date }
+fn line_for(entry: Entry) -> Line {
+  (id, date) = (entry.id, locale.date_time(entry.inspection.finished_at))
+  certificate = entry.certificate(archive.shared_name) else return Line { id, date }
   verdict = certificate.verdict
   Line {
     id,
     date,
     name: shown_name(certificate.name),
     rank: findings.rank_title(verdict.reading),
+    counted: findings.rounds_that_count(verdict, entry.round_count()),
     reading: signed_ms(verdict.reading.ms),
     switching: signed_ms(verdict.switching.ms),
   }
@@ -49,7 +52,7 @@ const columns: List<data_table.Column> = [
 ]
 
 pub view PersonnelFile(entries: List<Entry>) {
-  live lines = entries.map(entry => line_for(entry.id, entry.inspection))
+  live lines = entries.map(entry => line_for(entry))
   live table = data_table.table(@lines, line => line.id, columns)
   live averages = careers.sum_up(archive.certificates)
 
@@ -69,7 +72,10 @@ pub view PersonnelFile(entries: List<Entry>) {
       <data_table.Table table={@table} label="Past inspections">
         view cell(line, field) {
           if field == "rank" {
-            <button class="link" on.click={reopen(line.id)}>{line.rank}</button>
+            <div>
+              <button class="link" on.click={reopen(line.id)}>{line.rank}</button>
+              if line.counted is some(words) { <p class="note counted">{words}</p> }
+            </div>
           } else if field == "name" {
             <span class="name">{line.name}</span>
           } else {

@@ -1,5 +1,9 @@
-import test_tabs { css, wait }
+import test_tabs { css, open_tab, wait }
+import ../clerk { report_on, store_rounds }
 import ../player { next_sign, play, seated, text_of }
+import ../rules/filings { Filing }
+import ../rules/inspectors { timed_filings, uneven_round, void_round, with_mistakes, with_one_at }
+import ../rules/samples { groups }
 
 with test_tabs
 
@@ -74,5 +78,73 @@ test "the ledger says why each answer was set aside" {
   third = seen[2]
   switch = if third.rule == seen[1].rule { "same" } else { "new" }
   expect text_of(tab, ".ledger tbody tr:nth-child(3)").lower_ascii()
-    == "3 {third.word} {third.rule} {third.wording()} {switch} rule 5000 ms too slow".lower_ascii()
+    == "3 1 {third.word} {third.rule} {third.wording()} {switch} rule 5000 ms too slow".lower_ascii()
+}
+
+test "the certificate, the plots and the rules' table follow the rounds that count" {
+  misleading = groups.filter(group => group.wording == :misleading)
+  slow = timed_filings(helpful: [700; 4], meaningless: [700; 4], misleading: [740; 4])
+  quick = with_mistakes(timed_filings(misleading: [540; 4]), misleading + misleading)
+  has_void = each(false, true)
+  tab = report_on(if has_void { [slow, void_round(), quick] } else { [slow, quick] })
+  expect text_of(tab, ".delay") == "+40 ms | 0 ms"
+  expect tab.texts(css(".margin"))[0] == "Give or take 0 ms, unlikely to be chance."
+  expect text_of(tab, ".score b") == if has_void { "194 of 225" } else { "138 of 150" }
+  expect text_of(tab, ".by-word .strip")
+    == "Helpful 600 ms | Meaningless 600 ms | Misleading 640 ms"
+  expect tab.count(css(".by-word circle")) == 132 and tab.count(css(".by-transition circle")) == 132
+  expect text_of(tab, ".breakdown tbody tr:first-child") == "Ink 613 ms +40 ms 0 ms"
+}
+
+test "the rounds that count are given on the certificate, copied, printed and in the file" {
+  set_time_limit(2m)
+  (second, words) =
+    each((uneven_round(), "2 of 2 rounds count"), (void_round(), "1 of 2 rounds counts"))
+  tab = report_on([uneven_round(), second])
+  tab.click("Copy result")
+  expect (tab.copied() else "").ends_with("). {words}. Do not read this message.")
+  for is_printing in [true, false] {
+    tab.set_printing(is_printing)
+    expect text_of(tab, ".counted") == "With overtime, {words}."
+    expect (tab.texts(css("body")) == tab.texts(css(".certificate"))) == is_printing
+  }
+
+  tab.click("Back to the lobby")
+  expect text_of(tab, ".counted") == words and tab.count(css(".personnel tbody tr")) == 1
+}
+
+test "an average weighs each certificate by its counted rounds" {
+  var long: List<List<Filing>> = [uneven_round(), uneven_round()]
+  var short: List<List<Filing>> = [timed_filings(misleading: [520; 4])]
+  if each(false, true) { long.push(void_round()) }
+  if each(false, true) { short.push(void_round()) }
+  tab = open_tab("/")
+  store_rounds(tab, "long", long)
+  store_rounds(tab, "short", short)
+  expect tab.is_visible("This is the average of 2 certificates.")
+  expect text_of(tab, ".delay") == "+40 ms | 0 ms"
+  expect tab.texts(css(".margin")) == [
+    "Give or take 25 ms, unlikely to be chance.",
+    "Give or take 17 ms, so this could be chance.",
+  ]
+}
+
+test "the ledger gives each answer's round, and judges a lapse by that round alone" {
+  slow = with_one_at(1001, usual_ms: 900)
+  tab = report_on([slow, with_one_at(1001), with_mistakes(with_one_at(1001), [groups[0]; 4])])
+  expect text_of(tab, ".ledger dd") == "212 | 4 | 9 | 0 | 0 | 2"
+  tab.click("See all 225 signs")
+  var labels = List<Text>(), lapses = List<Text>()
+  for page in 1..=9 {
+    tab.click("Page {page}")
+    shown = tab.texts(css(".ledger tbody td:nth-child(2)"))
+    for at, ruling in tab.texts(css(".ledger tbody td:last-child")) {
+      if ruling == "Valid, but a lapse" { lapses.push(shown[at]) }
+    }
+
+    labels.append(shown)
+  }
+
+  expect labels == ["1", "2", "3 (void)"].flat_map(label => List.filled(75, "{label}"))
+  expect lapses == ["2", "3 (void)"]
 }

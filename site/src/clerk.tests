@@ -1,0 +1,28 @@
+// Puts certificates in a browser's store, as another tab would.
+import json
+import test_tabs { BrowserTab, css, open_tab }
+import ./rules/careers { Inspection, Posting }
+import ./rules/filings { Filing }
+
+// Saves a certificate in North's name.
+pub fn store_rounds(tab: BrowserTab, id: Str, rounds: [List<Filing>]) {
+  for serial, filings in rounds {
+    posting: Posting? = if serial == 0 { none } else { Posting { certificate: id, serial } }
+    text = json.encode(Inspection { finished_at: Clock.now(), filings, name: "North", posting })
+    tab.store_file("inspections/{id}{"+".repeat(serial)}", text.bytes)
+  }
+}
+
+// Opens the newest certificate in a new tab.
+pub fn reopened() -> BrowserTab {
+  tab = open_tab("/")
+  tab.click(css(".personnel tbody tr:first-child button"))
+  tab
+}
+
+pub fn report_on(rounds: [List<Filing>]) -> BrowserTab {
+  tab = open_tab("/")
+  store_rounds(tab, "north", rounds)
+  tab.close()
+  reopened()
+}
