@@ -2,7 +2,7 @@
 import page
 import storage
 import ./rules/careers { Inspection }
-import ./rules/overtime { Entry }
+import ./rules/overtime { Entry, Obstacle }
 
 live saved = storage.records<Inspection>("inspections")
 
@@ -23,16 +23,24 @@ live has_name = not @shared_name.is_empty() or @saved_name.is_unreadable
 live may_have_inspections = not @entries.is_empty() or @unreadable_count > 0 or @is_unavailable
 pub live is_empty = not @has_name and not @may_have_inspections
 
+pub fn find(id: Str) -> Entry? { @by_id.get(id) }
+
+pub fn obstacle_to_overtime(id: Str) -> Obstacle? { overtime.obstacle(find(id)) }
+
 pub fn name_on(id: Str) -> Text? { @saved.all.get(id)?.bearer(@shared_name) }
 
 // Returns false if the certificate has been shredded.
 pub fn rename(id: Str, to: Str) -> Bool { @saved.change(id, inspection => inspection.sign(to)) }
 
-pub fn keep(take inspection: Inspection) -> Entry {
+// Returns the entry that the round is now part of.
+pub fn keep(take inspection: Inspection, overtime_on: Text?) -> Entry {
+  // Overtime gets a name too, in case another tab leaves it with no certificate to join.
   inspection.inherit_name(@certificates)
+  inspection.posting =
+    overtime_on.map(certificate => overtime.next_posting(@saved.all, certificate))
   id = page.uuid()
   @saved.set(id, inspection)
-  Entry { id, inspection }
+  find(overtime_on else id) else panic("a round is kept in a new entry, or one that's on file")
 }
 
 pub fn shred() {

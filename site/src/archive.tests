@@ -129,6 +129,24 @@ test "a new certificate takes the newest one's name as it ends, and keeps it whe
   expect opened_names(tab) == [retyped else "North", "West", "East"]
 }
 
+test "overtime on an old certificate is in its old name, and leaves what was saved alone" {
+  set_time_limit(2m)
+  tab = old_file("North")
+  before = tab.stored_file("inspections/1")
+  open_line(tab, 1)
+  tab.type("Your name", "South")
+  tab.click("Back to the lobby")
+  open_line(tab, 2)
+  expect player.begin_overtime(tab) == "Overtime: round 2 of the certificate for North"
+  _ = play(tab, reading_ms: 60)
+  tab.reload()
+  expect names_and_delays(tab) == "South | +200 ms | North | +40 ms"
+  expect tab.stored_file("inspections/1") == before
+
+  shred_file(tab)
+  expect open_tab("/").count(css(".personnel")) == 0
+}
+
 test "blank names are averaged together, as Unnamed" {
   tab = old_file("")
   open_line(tab, 1)
@@ -475,6 +493,7 @@ test "a lapse in an old certificate is in the ledger, but in no figure or plot" 
   open_line(tab, 1)
   expect text_of(tab, ".delay") == "0 ms | 0 ms" and tab.value("Your name") == "North"
   expect tab.count(css(".by-word circle")) == 71 and tab.count(css(".by-transition circle")) == 71
+  expect tab.is_visible("Work overtime")
   expect text_of(tab, ".by-word text") == "500 | 600"
   expect text_of(tab, ".ledger dd") == "72 | 0 | 3 | 0 | 0 | 1"
 

@@ -4,7 +4,7 @@ import ./archive
 import ./rules/careers { Inspection }
 import ./rules/deck
 import ./rules/lessons { course }
-import ./rules/overtime { Entry }
+import ./rules/overtime { Entry, Obstacle }
 import ./rules/session { Session }
 import ./rules/signs { Side }
 import ./sounds
@@ -20,6 +20,12 @@ pub type Screen = lobby | desk(Session) | report(Entry)
 pub var screen = Screen.lobby
 pub var is_training = false
 
+// The id of the certificate that the round at the desk is for.
+pub var overtime_on: Text? = none
+
+// Why the inspection on show isn't the overtime that it began as.
+pub var turned_away: Obstacle? = none
+
 pub live sitting: Session? = if @screen is :desk(current) { current } else { none }
 live phase = @sitting?.phase
 live is_under_way = @sitting is some(current) and 0 < current.filings.size < current.trials.size
@@ -27,16 +33,26 @@ live is_under_way = @sitting is some(current) and 0 < current.filings.size < cur
 pub fn begin_inspection() {
   @screen = :desk(Session(deck.deal(Random.below(1 << 32))))
   @is_training = false
+  @overtime_on = none
+}
+
+pub fn begin_overtime(id: Str) {
+  begin_inspection()
+  @overtime_on = id
 }
 
 pub fn begin_training() {
   @screen = :desk(Session(course.map(lesson => lesson.trial)))
   @is_training = true
+  @overtime_on = none
 }
 
 pub fn leave() { @screen = :lobby }
 
-pub fn open(entry: Entry) { @screen = :report(entry) }
+pub fn open(entry: Entry, obstacle: Obstacle? = none) {
+  @screen = :report(entry)
+  @turned_away = obstacle
+}
 
 pub fn resume() {
   if edit @screen is :desk(current) { current.resume() }
@@ -68,10 +84,10 @@ task keep_pace {
     if edit @screen is :desk(current) { current.show(whole_ms(frame_time)) }
   } else if @sitting?.stamped() is some(filing) {
     // An inspection is kept before its last stamp is over, since the page may be gone by then.
-    kept = completed_inspection().map(inspection => archive.keep(inspection))
+    kept = completed_inspection().map(inspection => keep(inspection))
     await sleep(time_to_dwell(filing.is_right()))
     if edit @screen is :desk(current) { current.move_on() }
-    if kept is some(entry) { open(entry) }
+    if kept is some((entry, obstacle)) { open(entry, obstacle: obstacle) }
   }
 }
 
@@ -81,8 +97,22 @@ fn completed_inspection() -> Inspection? {
   Inspection { finished_at: Clock.now(), filings: current.filings }
 }
 
+fn keep(inspection: Inspection) -> (Entry, Obstacle?) {
+  obstacle = if @overtime_on is some(id) { archive.obstacle_to_overtime(id) } else { none }
+  (archive.keep(inspection, if obstacle is none { @overtime_on } else { none }), obstacle)
+}
+
 fn time_to_dwell(is_right: Bool) -> Duration {
   if is_right { stamping_time } else if @is_training { teaching_time } else { scolding_time }
+}
+
+live filed_report: Entry? = if @screen is :report(shown) { archive.find(shown.id) } else { none }
+
+// A report takes in another tab's rounds, and stays as it last was if it's shredded.
+task follow_report {
+  restart on @filed_report
+
+  if @filed_report is some(entry) { @screen = :report(entry) }
 }
 
 task pause_when_away {

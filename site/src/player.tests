@@ -7,11 +7,22 @@ pub data Seen { rule: Text, word: Text, answer: Text }
 pub fn seated() -> BrowserTab {
   tab = open_tab("/")
   tab.click("Begin inspection")
+  get_ready(tab)
+  tab
+}
 
+// Returns what the card before the first sign said.
+pub fn begin_overtime(tab: BrowserTab) -> Text {
+  tab.click("Work overtime")
+  assignment = text_of(tab, ".assignment")
+  get_ready(tab)
+  assignment
+}
+
+fn get_ready(tab: BrowserTab) {
   // Tabs share the setting, so a second one is quiet already.
   if tab.is_visible("Mute") { tab.click("Mute") }
   tab.click("Ready")
-  tab
 }
 
 pub fn text_of(tab: BrowserTab, selector: Str) -> Text { tab.texts(css(selector)).join(" | ") }
@@ -97,4 +108,30 @@ pub fn play_to(tab: BrowserTab, last: Int, is_last_right: Bool = true) {
     wait(200ms)
     tab.press(if number < last or is_last_right { seen.answer } else { seen.wrong_answer() })
   }
+}
+
+// Each of the six misleading groups takes 400, 500, 600 and 700 ms, and every other sign 500.
+pub fn play_unevenly(tab: BrowserTab) -> List<Seen> {
+  var all = List<Seen>(), next_ms = Map<(Text, Bool), Int>()
+  for at in 0..75 {
+    if at is 25 | 50 {
+      wait(2s)
+      tab.press("space")
+    }
+
+    seen = next_sign(tab)
+    if seen.wording() == "misleading" {
+      edit ms = next_ms.get_or_insert((seen.rule, all.last()?.rule == seen.rule), 400)
+      wait(ms * 1ms)
+      ms += 100
+    } else {
+      wait(500ms)
+    }
+
+    tab.press(seen.answer)
+    all.push(seen)
+  }
+
+  wait(2s)
+  all
 }

@@ -1,4 +1,5 @@
 // The words in which the Ministry gives its verdict, or declines to.
+import unicode
 import ./samples { Group }
 import ./verdicts { Delay, Verdict, fewest_valid }
 
@@ -28,7 +29,12 @@ pub fn rank_title(reading: Delay) -> Text {
 
 pub fn citation(reading: Delay) -> Text { rank(reading.ms).citation }
 
-fn could_be_chance(delay: Delay) -> Bool { delay.ms.abs() <= delay.margin_ms }
+pub fn could_be_chance(delay: Delay) -> Bool { delay.ms.abs() <= delay.margin_ms }
+
+pub fn shown_name(name: Str) -> Text {
+  trimmed = unicode.trim(name)
+  if trimmed.is_empty() { "Unnamed" } else { trimmed }
+}
 
 pub fn signed_ms(ms: Int) -> Text {
   if ms < 0 { "−{ms.abs()} ms" } else if ms > 0 { "+{ms} ms" } else { "0 ms" }

@@ -25,6 +25,17 @@ pub fn Entry.certificate(self, shared_name: Str) -> Certificate? {
   Certificate { name: @inspection.bearer(shared_name), verdict: try @verdict() }
 }
 
+// Why a certificate can't take another round.
+pub table Obstacle | words: Str {
+  shredded         | "has been shredded"
+  full             | "already has five rounds"
+}
+
+pub fn obstacle(entry: Entry?) -> Obstacle? {
+  found = entry else return :shredded
+  if found.has_room() { none } else { :full }
+}
+
 pub fn collate(saved: Map<Text, Inspection>) -> Map<Text, Entry> {
   in_order = saved
     .map((id, inspection) => (id, inspection))

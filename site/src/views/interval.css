@@ -15,6 +15,7 @@
 }
 
 .interval h2 { font-size: 1.5rem }
+.assignment { font-weight: 700; overflow-wrap: anywhere }
 .interval small { color: var(--faded) }
 
 @media (max-width: 36rem) {

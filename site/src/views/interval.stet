@@ -1,8 +1,10 @@
 // The card that covers the wall while no signs are coming.
 import widgets/dialog
+import ../archive
 import ../office
 import ../rules/deck { shift_size }
 import ../rules/filings { Filing, count_right }
+import ../rules/findings { shown_name }
 import ../rules/session { Session }
 
 pub view Interval(sitting: Session) {
@@ -21,6 +23,7 @@ view Break(sitting: Session) {
     <p>"The first sign after a pause is a warm-up, and its time won’t count."</p>
   } else if sitting.filings.is_empty() {
     <h2>"Take your seat, Inspector"</h2>
+    if office.overtime_on is some(id) { <Assignment id={id}/> }
     <p>"Press ← or F for the left tray, and → or J for the right, or tap them. Esc pauses."</p>
   } else {
     right = count_right(sitting.filings[sitting.filings.size - shift_size..])
@@ -37,6 +40,17 @@ view Break(sitting: Session) {
     </button>
   </div>
   <small class="wide-only">"Press Space when you’re ready."</small>
+}
+
+view Assignment(id: Str) {
+  <p class="assignment">
+    if archive.obstacle_to_overtime(id) is some(obstacle) {
+      "That certificate {obstacle.words}, so this will be a new inspection."
+    } else if archive.find(id) is some(entry) {
+      name = shown_name(entry.inspection.bearer(archive.shared_name))
+      "Overtime: round {entry.round_count() + 1} of the certificate for {name}"
+    }
+  </p>
 }
 
 view Graduation(filings: List<Filing>) {

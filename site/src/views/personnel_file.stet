@@ -1,13 +1,12 @@
 // The inspections that this browser remembers, newest first.
 import fields
 import locale
-import unicode
 import extra/data_table { column }
 import widgets/dialog
 import ../archive
 import ../office
 import ../rules/careers { Career }
-import ../rules/findings { signed_ms }
+import ../rules/findings { shown_name, signed_ms }
 import ../rules/overtime { Entry }
 import ./certificate { Delays }
 
@@ -36,11 +35,6 @@ fn line_for(entry: Entry) -> Line {
     reading: signed_ms(verdict.reading.ms),
     switching: signed_ms(verdict.switching.ms),
   }
-}
-
-fn shown_name(name: Str) -> Text {
-  trimmed = unicode.trim(name)
-  if trimmed.is_empty() { "Unnamed" } else { trimmed }
 }
 
 const columns: List<data_table.Column> = [

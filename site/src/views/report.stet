@@ -1,5 +1,6 @@
 // What comes of a finished inspection.
 import widgets/toasts
+import ../archive
 import ../office
 import ../rules/findings
 import ../rules/overtime { Entry }
@@ -12,11 +13,26 @@ import ./ledger { Ledger }
 pub view Report(entry: Entry) {
   live outcome = entry.outcome()
   live rounds = entry.rounds()
+  live offers_overtime = @outcome is :verdict(_) and archive.obstacle_to_overtime(entry.id) is none
+  live urges_overtime =
+    @offers_overtime and @outcome is :verdict(found) and findings.could_be_chance(found.reading)
 
   <div class="report">
+    if office.turned_away is some(obstacle) {
+      <p class="paper turned-away" role="status">
+        "The certificate that you were working on {obstacle.words}, so this round is a new inspection."
+      </p>
+    }
     <Certificate entry={entry} outcome={@outcome}/>
     <div class="actions">
-      <button class="primary" on.click={office.begin_inspection()}>"Inspect again"</button>
+      if @offers_overtime {
+        <button class.primary={@urges_overtime} on.click={office.begin_overtime(entry.id)}>
+          "Work overtime"
+        </button>
+      }
+      <button class.primary={not @urges_overtime} on.click={office.begin_inspection()}>
+        "Inspect again"
+      </button>
       if @outcome is :verdict(verdict) {
         <button on.click={await copy_result(verdict, @rounds.size)}>"Copy result"</button>
         <button on.click={Window.print()}>"Print"</button>

@@ -44,6 +44,7 @@ test "too many mistakes leave no verdict, and no figures" {
   expect tab.is_visible("No verdict")
   expect text_of(tab, ".reason") == "You gave 53 valid answers, and a verdict needs 54."
   expect text_of(tab, ".delay, .award, .strip") == ""
+  expect text_of(tab, ".actions button") == "Inspect again | Back to the lobby"
 }
 
 test "the ledger says why each answer was set aside" {

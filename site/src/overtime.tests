@@ -1,0 +1,172 @@
+import test_tabs { BrowserTab, css, open_tab, wait }
+import ./clerk { reopened, report_on }
+import ./player { begin_overtime, next_sign, play, play_to, play_unevenly, seated, text_of }
+import ./rules/inspectors { uneven_round }
+
+with test_tabs
+
+// The name on each line of the personnel file, after its rounds if it has overtime.
+fn file_lines() -> Text {
+  text_of(open_tab("/"), ".personnel tbody :is(.counted, .name)")
+}
+
+fn shred_from_report(tab: BrowserTab) {
+  for label in ["Back to the lobby", "Shred my file", "Shred it"] { tab.click(label) }
+}
+
+test "overtime confirms a rank, and keeps the certificate's name and date, up to five rounds" {
+  set_time_limit(3m)
+  tab = seated()
+  var deals: List<List<player.Seen>> = [play_unevenly(tab)]
+  tab.type("Your name", "North")
+  expect text_of(tab, ".award strong, .primary")
+    == "Occasional Glancer (provisional) | Work overtime"
+
+  wait(24h)
+  tab.reload()
+  tab.click("Occasional Glancer (provisional)")
+  expect begin_overtime(tab) == "Overtime: round 2 of the certificate for North"
+  deals.push(play_unevenly(tab))
+  expect text_of(tab, ".award strong, .primary") == "Occasional Glancer | Inspect again"
+  expect text_of(tab, ".delay, .score b") == "+50 ms | 0 ms | 150 of 150"
+  expect tab.texts(css(".margin")) == [
+    "Give or take 37 ms, unlikely to be chance.",
+    "Give or take 25 ms, so this could be chance.",
+  ]
+
+  tab.reload()
+  expect file_lines() == "2 of 2 rounds count | North" and tab.count(css(".career")) == 0
+  expect text_of(tab, ".personnel td:nth-child(3)").starts_with("Mar 1, 2027")
+
+  tab.click("Occasional Glancer")
+  for round in 3..=5 {
+    expect begin_overtime(tab) == "Overtime: round {round} of the certificate for North"
+    deals.push(play_unevenly(tab))
+  }
+
+  expect text_of(tab, ".score b") == "375 of 375" and not tab.is_visible("Work overtime")
+
+  // Each round is freshly dealt, and the whole certificate is balanced.
+  expect Set.of(deals).size == 5
+  for rule in ["Ink", "Position", "Arrow"] {
+    for wording in ["helpful", "misleading"] {
+      expect deals.sum(seen => seen.count(sign => sign.rule == rule and sign.wording() == wording))
+        == 40
+    }
+  }
+}
+
+test "a void round changes no figure, and uses up one of the five" {
+  set_time_limit(2m)
+  tab = report_on([uneven_round()])
+  before = text_of(tab, ".award, .delays, .strip, .breakdown")
+  _ = begin_overtime(tab)
+  _ = play(tab, mistakes: 19)
+  expect text_of(tab, ".award, .delays, .strip, .breakdown") == before
+  expect text_of(tab, ".counted, .score b") == "With overtime, 1 of 2 rounds counts. | 131 of 150"
+  tab.type("Your name", " ")
+  expect begin_overtime(tab) == "Overtime: round 3 of the certificate for Unnamed"
+}
+
+test "a reload before overtime's last answer asks first, and loses only that round" {
+  set_time_limit(2m)
+  tab = report_on([uneven_round()])
+  before = tab.screen()
+  _ = begin_overtime(tab)
+  play_to(tab, 74)
+  tab.reload()
+  expect tab.browser_messages() == ["Leave site?"]
+  tab.click("Occasional Glancer (provisional)")
+  expect tab.screen() == before
+
+  _ = begin_overtime(tab)
+  play_to(tab, 75)
+  wait(100ms)
+  expect text_of(tab, ".stamp") == "Filed"
+  tab.reload()
+  expect file_lines() == "2 of 2 rounds count | North"
+}
+
+test "after overtime is given up, the next inspection is one of its own" {
+  set_time_limit(2m)
+  tab = report_on([uneven_round()])
+  _ = begin_overtime(tab)
+  play_to(tab, 2)
+  tab.press("escape")
+  for label in ["Leave", "Shred and leave", "Begin inspection"] { tab.click(label) }
+  expect text_of(tab, ".assignment") == ""
+  tab.click("Ready")
+  _ = play(tab)
+  expect file_lines() == "North | North"
+}
+
+test "two tabs' rounds are both added, unless the first is the fifth" {
+  set_time_limit(2m)
+  earlier = each(1, 4)
+  (first, second) = (report_on(List.filled(earlier, uneven_round())), reopened())
+  expect begin_overtime(first) == begin_overtime(second)
+  _ = play(first)
+  first.type("Your name", "South")
+  _ = play(second)
+
+  expect second.value("Your name") == "South"
+  if earlier == 1 {
+    expect file_lines() == "3 of 3 rounds count | South"
+    for tab in [first, second] {
+      expect text_of(tab, ".turned-away, .score b") == "225 of 225"
+    }
+  } else {
+    expect file_lines() == "South | 5 of 5 rounds count | South"
+    expect text_of(second, ".turned-away, .score b")
+      == "The certificate that you were working on already has five rounds, so this round is a new inspection. | 75 of 75"
+    second.click("Back to the lobby")
+    second.click("Habitual Reader")
+    expect text_of(second, ".turned-away, .score b") == "75 of 75"
+  }
+}
+
+test "overtime on a certificate that's shredded meanwhile is a new inspection, with no name" {
+  set_time_limit(2m)
+  (first, second) = (report_on([uneven_round(), uneven_round()]), reopened())
+  _ = begin_overtime(second)
+  shred_from_report(first)
+  _ = play(second)
+  expect text_of(second, ".turned-away, .score b")
+    == "The certificate that you were working on has been shredded, so this round is a new inspection. | 75 of 75"
+  expect second.value("Your name") == "" and file_lines() == "Unnamed"
+}
+
+test "a shredded certificate stays on show with all its rounds, but promises no more" {
+  (reader, worker) = (report_on([uneven_round()]), reopened())
+  worker.click("Work overtime")
+  clerk.store_rounds(reader, "north", [uneven_round(), uneven_round()])
+  expect text_of(worker, ".assignment") == "Overtime: round 3 of the certificate for North"
+  shred_from_report(reopened())
+  expect text_of(reader, ".score b") == "150 of 150" and not reader.is_visible("Work overtime")
+  expect text_of(worker, ".assignment")
+    == "That certificate has been shredded, so this will be a new inspection."
+}
+
+test "a round that's saved late overwrites neither another tab's round nor its name" {
+  set_time_limit(3m)
+  earlier = each(1, 4)
+  (late, prompt) = (report_on(List.filled(earlier, uneven_round())), reopened())
+  expect begin_overtime(late) == begin_overtime(prompt)
+  late.set_storage_full(true)
+  _ = play(late)
+  late.set_storage_full(false)
+  _ = play(prompt)
+  prompt.type("Your name", "South")
+  expect file_lines() == "{earlier + 1} of {earlier + 1} rounds count | South"
+
+  // What couldn't be saved goes along with the next inspection.
+  late.click("Inspect again")
+  late.click("Ready")
+  _ = play(late, mistakes: 19)
+  expect file_lines()
+    == if earlier == 1 {
+      "– | 3 of 3 rounds count | South"
+    } else {
+      "– | North | 5 of 5 rounds count | South"
+    }
+}
