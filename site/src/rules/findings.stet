@@ -62,7 +62,7 @@ pub fn boast(verdict: Verdict, worked: Int) -> Text {
     + "{rounds}Do not read this message."
 }
 
-fn with_margin(delay: Delay) -> Text { "{signed_ms(delay.ms)} (±{delay.margin_ms})" }
+pub fn with_margin(delay: Delay) -> Text { "{signed_ms(delay.ms)} (±{delay.margin_ms})" }
 
 pub fn why_too_few(valid: Int) -> Text {
   "You gave {valid.with_noun("valid answer", "valid answers")}, and a verdict needs {fewest_valid}."

@@ -9,6 +9,7 @@ import ./breakdown { Breakdown }
 import ./certificate { Certificate }
 import ./evidence { Evidence }
 import ./ledger { Ledger }
+import ./timesheet { Timesheet }
 
 pub view Report(entry: Entry) {
   live outcome = entry.outcome()
@@ -40,6 +41,7 @@ pub view Report(entry: Entry) {
       <button on.click={office.leave()}>"Back to the lobby"</button>
     </div>
     if @outcome is :verdict(verdict) {
+      if @rounds.size > 1 { <Timesheet rounds={@rounds}/> }
       <Evidence rounds={@rounds} verdict={verdict}/>
       <Breakdown by_rule={verdict.by_rule}/>
     }

@@ -1,0 +1,2 @@
+.figure { white-space: nowrap }
+.ruling { white-space: normal }
