@@ -1,5 +1,10 @@
 import test_tabs { css, open_tab, wait }
+import ./clerk { report_on }
 import ./player { next_sign, play }
+import ./rules/inspectors {
+  steady_filings, timed_filings, uneven_round, with_mistakes, with_one_at,
+}
+import ./rules/samples { groups }
 
 with test_tabs
 
@@ -62,6 +67,40 @@ test "the report and the personnel file fit a phone" {
   tab.click("Back to the lobby")
   wait(2s)
   expect not tab.overflows_horizontally(css("html"))
+}
+
+test "overtime's card is in view with any name, and the progress strip is no stub" {
+  set_time_limit(2m)
+  tab = report_on([uneven_round()])
+  tab.type("Your name", each("W".repeat(32), "WWWWWWWWW ".repeat(3), "省".repeat(32)))
+  tab.click("Work overtime")
+  for (width, height) in [(320, 480), (390, 640), (490, 640), (568, 270), (800, 300), (1280, 800)] {
+    tab.resize(width, height)
+    expect tab.bounding_box(css(".punches")).width >= if width == 320 { 280.0 } else { 150.0 }
+    expect not tab.overflows_horizontally(css(".desk header, .assignment"))
+    for box in tab.bounding_boxes(css(".desk button, .assignment")) {
+      expect box.x >= 0.0 and box.x + box.width <= F64(width)
+      expect box.y >= 0.0 and box.y + box.height <= F64(height)
+    }
+  }
+}
+
+test "a report of five rounds fits a narrow phone, with its date on one line" {
+  set_time_limit(2m)
+  void = with_mistakes(timed_filings(), [groups[9]; 4])
+  slow = steady_filings(1, reading_ms: 3000)
+  tab = report_on([slow, slow, void, uneven_round(), with_one_at(1001)])
+  tab.click("See all 375 signs")
+  tab.click("Page 5")
+  tab.resize(320, 640)
+  expect not tab.overflows_horizontally(css("html, .certificate, .paper, .paper div:has(> table)"))
+  expect tab.bounding_box(css(".date")).height < 20.0
+  numbers = tab.bounding_boxes(css(".by-word text"))
+  expect numbers.size >= 3 and numbers.all(box => numbers.count(other => box.overlaps(other)) == 1)
+
+  tab.click("Back to the lobby")
+  wait(2s)
+  expect not tab.overflows_horizontally(css("html, .personnel, .personnel :is(div, td)"))
 }
 
 test "nothing that's pressed at random breaks the page" {

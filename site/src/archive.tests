@@ -137,7 +137,7 @@ test "overtime on an old certificate is in its old name, and leaves what was sav
   tab.type("Your name", "South")
   tab.click("Back to the lobby")
   open_line(tab, 2)
-  expect player.begin_overtime(tab) == "Overtime: round 2 of the certificate for North"
+  expect player.begin_overtime(tab) == "Round 2 of the certificate for North"
   _ = play(tab, reading_ms: 60)
   tab.reload()
   expect names_and_delays(tab) == "South | +200 ms | North | +40 ms"

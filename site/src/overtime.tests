@@ -25,7 +25,7 @@ test "overtime confirms a rank, and keeps the certificate's name and date, up to
   wait(24h)
   tab.reload()
   tab.click("Occasional Glancer (provisional)")
-  expect begin_overtime(tab) == "Overtime: round 2 of the certificate for North"
+  expect begin_overtime(tab) == "Round 2 of the certificate for North"
   deals.push(play_unevenly(tab))
   expect text_of(tab, ".award strong, .primary") == "Occasional Glancer | Inspect again"
   expect text_of(tab, ".delay, .score b") == "+50 ms | 0 ms | 150 of 150"
@@ -40,7 +40,7 @@ test "overtime confirms a rank, and keeps the certificate's name and date, up to
 
   tab.click("Occasional Glancer")
   for round in 3..=5 {
-    expect begin_overtime(tab) == "Overtime: round {round} of the certificate for North"
+    expect begin_overtime(tab) == "Round {round} of the certificate for North"
     deals.push(play_unevenly(tab))
   }
 
@@ -65,7 +65,7 @@ test "a void round changes no figure, and uses up one of the five" {
   expect text_of(tab, ".award, .delays, .strip, .breakdown") == before
   expect text_of(tab, ".counted, .score b") == "With overtime, 1 of 2 rounds counts. | 131 of 150"
   tab.type("Your name", " ")
-  expect begin_overtime(tab) == "Overtime: round 3 of the certificate for Unnamed"
+  expect begin_overtime(tab) == "Round 3 of the certificate for Unnamed"
 }
 
 test "a reload before overtime's last answer asks first, and loses only that round" {
@@ -140,7 +140,7 @@ test "a shredded certificate stays on show with all its rounds, but promises no 
   (reader, worker) = (report_on([uneven_round()]), reopened())
   worker.click("Work overtime")
   clerk.store_rounds(reader, "north", [uneven_round(), uneven_round()])
-  expect text_of(worker, ".assignment") == "Overtime: round 3 of the certificate for North"
+  expect text_of(worker, ".assignment") == "Round 3 of the certificate for North"
   shred_from_report(reopened())
   expect text_of(reader, ".score b") == "150 of 150" and not reader.is_visible("Work overtime")
   expect text_of(worker, ".assignment")

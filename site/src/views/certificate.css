@@ -13,6 +13,7 @@
 }
 
 .eyebrow { color: var(--green); font-family: var(--font-sans) }
+.date { white-space: nowrap }
 h1 { outline: none; font-size: clamp(1.6rem, 5vw, 2.3rem); font-weight: 400 }
 .bearer { display: grid; grid-template-columns: minmax(0, 1fr); justify-items: center; gap: 0; width: 100%; font: inherit }
 

@@ -10,7 +10,10 @@ pub view Certificate(entry: Entry, outcome: Outcome) {
   answers = entry.rounds().flat_map(round => round)
 
   <article class="certificate">
-    <p class="eyebrow">"Ministry of Signs · {locale.moment_date(entry.inspection.finished_at)}"</p>
+    <p class="eyebrow">
+      "Ministry of Signs · "
+      <span class="date">{locale.moment_date(entry.inspection.finished_at)}</span>
+    </p>
     match outcome {
       :verdict(verdict) => <Award id={entry.id} verdict={verdict} worked={entry.round_count()}/>
       :too_few(valid) => <Refusal reason={findings.why_too_few(valid)}/>

@@ -85,6 +85,14 @@ h1 { font-family: var(--font-sans) }
   .room { margin-top: 3dvh }
 }
 
+/* There's no room for the strip beside the buttons, so it gets a line of its own. */
+@media (max-width: 30rem) {
+  header { flex-wrap: wrap; row-gap: 0.35rem }
+  h1 { flex: 1 }
+  .punches { order: 1; flex-basis: 100% }
+  .punches i { height: 0.5rem }
+}
+
 /* A phone that's held sideways has no height to spare. */
 @media (max-height: 24rem) {
   .desk { grid-template-rows: auto auto auto 1fr auto }

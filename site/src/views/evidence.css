@@ -17,3 +17,8 @@ svg[role="img"] { height: 48px; background: #24493b0c }
 rect { fill: var(--brass); opacity: 0.55 }
 circle { fill: #2c7a52; opacity: 0.6 }
 .average { stroke: var(--soot); stroke-width: 4; stroke-linecap: round }
+
+/* The scale's numbers would run together. */
+@media (max-width: 26rem) {
+  text:nth-of-type(even) { display: none }
+}

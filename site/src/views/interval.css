@@ -15,9 +15,14 @@
 }
 
 .interval h2 { font-size: 1.5rem }
-.assignment { font-weight: 700; overflow-wrap: anywhere }
+.assignment { font-weight: 700; line-height: 1.25; overflow-wrap: anywhere }
 .interval small { color: var(--faded) }
 
 @media (max-width: 36rem) {
   .interval { top: -0.5rem; translate: -50% 0 }
+}
+
+/* A name makes the card taller, and would push its buttons out of a short window. */
+@media (max-height: 29rem) {
+  .interval:has(.assignment) { position: fixed; top: auto; bottom: 0.25rem; translate: -50% 0 }
 }

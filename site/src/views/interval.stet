@@ -22,8 +22,12 @@ view Break(sitting: Session) {
     <h2>"Paused"</h2>
     <p>"The first sign after a pause is a warm-up, and its time won’t count."</p>
   } else if sitting.filings.is_empty() {
-    <h2>"Take your seat, Inspector"</h2>
-    if office.overtime_on is some(id) { <Assignment id={id}/> }
+    if office.overtime_on is some(id) {
+      <h2>"Overtime"</h2>
+      <Assignment id={id}/>
+    } else {
+      <h2>"Take your seat, Inspector"</h2>
+    }
     <p>"Press ← or F for the left tray, and → or J for the right, or tap them. Esc pauses."</p>
   } else {
     right = count_right(sitting.filings[sitting.filings.size - shift_size..])
@@ -48,7 +52,7 @@ view Assignment(id: Str) {
       "That certificate {obstacle.words}, so this will be a new inspection."
     } else if archive.find(id) is some(entry) {
       name = shown_name(entry.inspection.bearer(archive.shared_name))
-      "Overtime: round {entry.round_count() + 1} of the certificate for {name}"
+      "Round {entry.round_count() + 1} of the certificate for {name}"
     }
   </p>
 }

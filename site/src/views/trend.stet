@@ -32,7 +32,13 @@ pub view Trend(rounds: List<List<Filing>>) {
       span = ends(stage.reading)
       <p class="stage">"After round {stage.round} " <b>{findings.with_margin(stage.reading)}</b></p>
       <svg height="44" role="img" aria-label={findings.confidence(stage.reading)}>
-        <line class="reach" x1="{place(axis, span[0])}%" x2="{place(axis, span[1])}%" y1="22" y2="22"/>
+        <line
+          class="reach"
+          x1="{place(axis, span[0])}%"
+          x2="{place(axis, span[1])}%"
+          y1="22"
+          y2="22"
+        />
         <line class="zero" x1="{zero}%" x2="{zero}%" y2="44"/>
         <circle cx="{place(axis, stage.reading.ms)}%" cy="22" r="4"/>
       </svg>
