@@ -41,16 +41,37 @@ pub fn assess(filings: [Filing]) -> Outcome {
 }
 
 // A round that doesn't count is void.
-pub fn counts(round: [Filing]) -> Bool { refusal(valid_among(round)) is none }
+pub fn counts(round: [Filing]) -> Bool {
+  claim result
+    == (round.count(filing => filing.is_valid()) >= 54 and covers_every_group(valid_among(round)))
+
+  refusal(valid_among(round)) is none
+}
 
 // What the rounds that count say together.
 pub fn combine(rounds: [List<Filing>]) -> Verdict? {
+  claim (result is not none) == rounds.any(round => counts(round))
+  claim if result is some(verdict) {
+    verdict.counted_rounds == rounds.count(round => counts(round))
+  }
+
   timed = timed_by_round(rounds)
   if timed.is_empty() { none } else { measure(timed) }
 }
 
 // All the answers that are averaged or plotted.
 pub fn timed_by_round(rounds: [List<Filing>]) -> List<List<Filing>> {
+  spec counted = rounds.filter(round => counts(round))
+  claim result.size == counted.size
+  claim every at, timed in result {
+    every filing: Filing {
+      timed.has(filing)
+        == (counted[at].has(filing)
+          and filing.is_valid()
+          and not lapses.is_lapse(filing, valid_among(counted[at])))
+    }
+  }
+
   rounds.filter(round => counts(round)).map(round => timed_among(round))
 }
 
@@ -95,6 +116,25 @@ pub proof fn invalid_answers_are_excluded(filings: [Filing]) {
   }
 
   prove identical(valid_among(filings), valid_among(valid))
+}
+
+// Nor has a void round any part in the combined figures.
+pub proof fn void_rounds_are_excluded(rounds: [List<Filing>]) {
+  spec counted = rounds.filter(round => counts(round))
+  claim if combine(rounds) returns verdict {
+    if combine(counted) returns without_void { verdict == without_void }
+  }
+
+  prove identical(counted.filter(round => counts(round)), counted)
+}
+
+// They rest on the timed answers alone, so no wrong answer's time or lapse's is averaged.
+pub proof fn only_timed_answers_matter(a: [List<Filing>], b: [List<Filing>]) {
+  claim if combine(a) returns first {
+    if combine(b) returns second {
+      if identical(timed_by_round(a), timed_by_round(b)) { first == second }
+    }
+  }
 }
 
 proof fn valid_answers_are_right(filings: [Filing]) {

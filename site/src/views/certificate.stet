@@ -7,7 +7,7 @@ import ../rules/overtime { Entry }
 import ../rules/verdicts { Delay, Outcome, Verdict }
 
 pub view Certificate(entry: Entry, outcome: Outcome) {
-  answers = entry.rounds().flat_map(round => round)
+  answers = entry.answers()
 
   <article class="certificate">
     <p class="eyebrow">
