@@ -1,6 +1,6 @@
 import test_tabs { BrowserTab, css, open_tab, wait }
 import ./clerk { reopened, report_on }
-import ./player { begin_overtime, next_sign, play, play_to, play_unevenly, seated, text_of }
+import ./player { begin_overtime, play, play_to, play_unevenly, seated, text_of }
 import ./rules/inspectors { uneven_round }
 
 with test_tabs

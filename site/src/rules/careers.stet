@@ -83,6 +83,8 @@ fn by_name(certificates: [Certificate]) -> Map<Text, List<Certificate>> {
 }
 
 fn career_of(own: [Certificate]) -> Career {
+  claim result.name == own[0].name and result.certificates == own.size
+
   found = own.map(certificate => certificate.verdict)
   Career {
     name: own[0].name,

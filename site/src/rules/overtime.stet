@@ -5,7 +5,7 @@ import ./filings { Filing }
 import ./signs { Rule }
 import ./verdicts { Outcome, Verdict }
 
-pub const most_rounds = 5
+const most_rounds = 5
 
 // An inspection, which has the name, the date and the first round, and any rounds after that.
 pub data Entry { id: Text, inspection: Inspection, later_rounds: List<List<Filing>> = [] }
@@ -28,7 +28,7 @@ spec fn is_balanced(answers: [Filing], rule: Rule) -> Bool {
 
 pub fn Entry.round_count(self) -> Int { 1 + @later_rounds.size }
 
-pub fn Entry.has_room(self) -> Bool { @round_count() < most_rounds }
+fn Entry.has_room(self) -> Bool { @round_count() < most_rounds }
 
 pub fn Entry.verdict(self) -> Verdict? {
   // Overtime never takes a verdict away.
