@@ -23,6 +23,7 @@ The 75 signs are one **round**, which is often too short to tell a delay from ch
 - The card before the first sign says whose certificate it is, and which round.
 - A round is saved at its last answer. The certificate keeps its name, its date, its place in the personnel file, its earlier rounds and a verdict. Leaving or reloading sooner asks first, and loses only that round.
 - Rounds from two tabs are both added, and a certificate that's open in another tab follows them. If the certificate is by then shredded or has five rounds, the round becomes an ordinary new inspection, and the page says why.
+- Each round is saved by itself, so no tab overwrites another's round or name. If two tabs each add a fifth before hearing of the other's, as they can with a full store, the later gets a line of its own, with no message. So does a saved round whose certificate turns out to be gone or unreadable. It then has the name that a new certificate would have had, which is saved with it until the file is shredded.
 - With overtime, the certificate, the printout, the copied result and the personnel file say how many rounds count. The rank, the plots and the rule-by-rule table follow the combined figures. A table gives each round's own, or why it's void, and a chart shows the combined reading delay and its margin after each counted round.
 - The ledger lists every answer with its round, and marks and counts the lapses, even in a void round.
 
@@ -61,8 +62,12 @@ These are proved, for every call that returns:
 - **A sign that was seen before a pause is never valid.** An answer is a warm-up exactly when a break or a pause held its sign up. Any other is marked as a new rule or the same one by the sign just before it, even if that was misfiled (`session.stet`). That the page pauses when it should is only tested.
 - **Wrong answers are excluded from the timing,** and so are warm-ups and answers that are too quick or too slow. The outcome is the same as if they were struck from the list (`verdicts.stet`).
 - **Too few valid answers produce no verdict.** There's a verdict exactly when at least 54 answers are valid and each of the 18 groups has one, and the reason for a refusal is true. A valid answer belongs to the group of its own rule, word and switch, and to no other (`verdicts.stet`, `samples.stet`, `filings.stet`). The sums that are done on the groups are only tested.
+- **Exactly the lapses are set aside** from a round's valid answers, by the rule above, and that leaves no group without a time (`lapses.stet`). Whether a round counts doesn't depend on them.
+- **No time from a wrong answer, a lapse or a void round is averaged.** The combined figures depend only on the valid answers that aren't lapses, in the rounds that count. There's a combined verdict exactly when some round counts, and it says truly how many do (`verdicts.stet`). That the plots, the chart and the ledger use those same answers is only tested.
+- **Overtime only adds.** As the saved rounds are put together, each goes on the end of its own certificate if that has fewer than five, and otherwise gets its own line. None is lost, no name, date or earlier round changes, and a certificate whose first round counts has a verdict (`overtime.stet`). That the page saves a round for the right certificate, and that rounds are taken in the order that they were worked, are only tested.
+- **Balanced rounds make a balanced certificate,** with equal numbers of helpful and misleading signs for each rule (`overtime.stet`). That each saved round is one whole deal is only tested.
 - **Naming a certificate changes neither its answers nor its date** (`careers.stet`). That the page names the one on show, and no other, is only tested.
-- **No average mixes certificates with different names.** Each is made from all the certificates in the name that heads it, and every name that has two gets one (`careers.stet`). Which spellings count as one name, the order of the certificates, the name that each is given, and the sums are only tested.
+- **No average mixes certificates with different names.** Each is made from all the certificates in the name that heads it, and every name that has two gets one (`careers.stet`). Which spellings count as one name, the order of the certificates, the name that each is given, their weights and the sums are only tested.
 - **A rank's title ends in "(provisional)" exactly when its delay could be chance,** and the sentence under a delay says so in just the same cases (`findings.stet`). The bare titles are private to that file. That each of the four places passes the reading delay, and shows the whole title, is only tested.
 - **Every deal's seed is a random number, and the file is shredded only after a yes** (`app.stet`). These two cover every call of `deal` and `shred`, and rest on Stet's experimental model of a page. That the seed mixes the signs well, that the yes was to the right question, and that no other code erases an inspection are only tested.
 
@@ -72,10 +77,12 @@ These are only tested:
 
 - Dealing and measuring always finish, without a panic.
 - The 18 groups hold the same four mixes, and no word favors a tray. Each inspection has a new order, and a sign's place in it gives away neither its rule nor its tray, nor a timed sign's kind of word.
-- The delays, margins and averages are right. A made-up inspector's known delays are recovered exactly, wherever the mistakes fall, and an erratic one's match a second way of doing the sums (`auditor.tests`).
+- The delays, margins and averages are right. A made-up inspector's known delays are recovered exactly, wherever the mistakes fall, and an erratic one's match a second way of doing the sums (`auditor.tests`), over one to five rounds.
 - The page draws the rule and the sign that it judges by, times answers correctly, and shows the right figures, plots and tables. The page tests play whole sessions from the markup.
 - A press that reaches the page late is still timed from when it was made. test/live.mjs plays the built page on a real clock, with keys, clicks and taps.
 - The desk fits windows down to 320 by 480 and 568 by 270, and no message covers it during a shift. A printout has the certificate alone.
+- Overtime is offered when it should be, and its round ends up where it should, across reloads, two tabs, shredding and a full store.
+- A report of five rounds fits 320 pixels, with its date on one line. So do overtime's card, with any name, and a full-width progress strip.
 - Each certificate starts with the right name and keeps its own, across reloads and two tabs, and so does one that was saved with the browser's single name.
 - All of a name shows on the certificate, the printout and the personnel file, down to 320 pixels wide. test/names.mjs measures the certificate's field, and searches the browser's stores for a shredded name.
 - Each answer starts the right tone, unless it's muted, and counts even if the browser refuses sound.
@@ -87,6 +94,6 @@ Nobody has listened to the sounds, or tried a screen reader.
 
 ## The code
 
-In site/src, rules/ has the plain functions and their claims, and views/ has what's drawn. office.stet holds the session and its clock, and archive.stet holds what's saved.
+In site/src, rules/ has the plain functions and their claims, and views/ has what's drawn. office.stet holds the session and its clock, and archive.stet holds what's saved. rules/overtime.stet puts the saved rounds together into certificates.
 
 It uses Stet's look, icons, data_table, dialog, toasts and shortcuts. From shortcuts it leaves the palette, the help sheet and the key caps, since the keys are painted on the trays. The card between shifts isn't a dialog, because the rule and the trays should stay in view around it. In a very short window it may overlap them.
