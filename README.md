@@ -13,6 +13,18 @@ The page is HTML and SVG, written in Stet. Stet's pages are experimental, and th
     stet test --scripts   # runs its tests, and the scripts in test/
     stet release          # writes the site to site/dist
 
+## Refiling
+
+**A question for the owner: should a refiled sign's time be averaged?** Here it isn't. SPEC.md excludes wrong answers from the timing, and the request for refiling didn't lift that rule. A refiled sign was answered wrongly, and its time includes the mistake and a scolding that names the right tray.
+
+- While a sign's "Misfiled" stamp is up, choosing the other tray **refiles** it, by key, click or tap. That goes for any sign in training, an inspection or overtime, including a round's last. The card before the first sign says so.
+- The stamp changes to "Refiled", the sign goes to its tray with a right answer's tone, and the supervisor says "Better late." The session moves on 450 ms after that press, which never answers the next sign.
+- The wrong tray again does nothing, and nor does a key that's held down, or any tray once a sign is filed or refiled. Once the stamp is gone, by time or by a pause, the sign stays misfiled. A pause after a shift's last answer leaves the stamp up, so that sign can still be refiled.
+- A refiled sign is **filed correctly**: on the progress strip, in the supervisor's "in a row", at the tea break, at the end of training and on the certificate. Its time runs from its appearance to the press that put it right.
+- It's never a **valid** answer. So it's in no timing figure or plot, and isn't one of the 54 that a verdict needs. An inspector can file 75 of 75 correctly, and still get no verdict.
+- Beside "filed correctly", a certificate or a notice says how many were refiled. The ledger marks and counts them, and says why they aren't valid. If there are none, the report doesn't mention refiling.
+- Refiling is saved with the round. A round is still saved at its last answer, and refiling that sign amends the saved round, unless another tab has shredded it by then.
+
 ## Overtime
 
 The 75 signs are one **round**, which is often too short to tell a delay from chance. **Work overtime** adds a freshly dealt round to a certificate, up to five in all.
@@ -41,7 +53,7 @@ The 75 signs are one **round**, which is often too short to tell a delay from ch
 A round has three shifts, each of one warm-up sign and 24 timed ones. The 72 timed signs fall into 18 groups of four: three rules, times three kinds of word (helpful, meaningless, misleading), times whether the rule has just changed. Every group has the same four mixes of ink, position and arrow, and under each rule a word goes as often to one tray as to the other.
 
 - The rule shows for 450 ms before every sign, whether or not it has changed. An answer is timed from the frame that draws its sign to the moment that the key or the finger goes down. A press from before that frame is ignored.
-- An answer is **valid** if it's right, isn't the first after a break or a pause, and takes from 150 to 4,000 ms. The answer after a mistake counts like any other, and a verdict needs 54 valid answers. The session pauses if the tab is hidden or the window loses the focus.
+- An answer is **valid** if it's right at the first press, isn't the first after a break or a pause, and takes from 150 to 4,000 ms. The answer after a mistake counts like any other, and a verdict needs 54 valid answers. The session pauses if the tab is hidden or the window loses the focus.
 - A round **counts** if it would earn a verdict alone: 54 valid answers, with one in each of its 18 groups. Otherwise it's **void**. A void round uses up one of the five, and is in the ledger and "filed correctly", but in no timing figure or plot.
 - A valid answer is a **lapse** if it took more than twice the median of its round's valid answers with the same rule and switch, whatever their words, itself included. An even number's median is halfway between the middle two. This is done once, and if all of a group's valid answers would be lapses, none of them is. A lapse is still valid, so it never costs a verdict, but its time is in no average, margin or plot. That goes for saved inspections too.
 - People get quicker with practice, so each counted round keeps its own 18 groups.
