@@ -3,7 +3,9 @@ import random
 import test_tabs { BrowserTab, css, open_tab, role, wait }
 import ./player { play, play_to, seated, text_of }
 import ./rules/filings { Filing }
-import ./rules/inspectors { spread_out, steady_filings, timed_filings, with_one_at }
+import ./rules/inspectors { spread_out, steady_filings, timed_filings, void_round, with_one_at }
+import ./rules/rota { Transition }
+import ./rules/signs { Side, Trial }
 
 with test_tabs
 
@@ -224,12 +226,27 @@ test "a reload asks nothing in training, or once the answers have been given up"
   expect tab.browser_messages().is_empty() and tab.count(css(".personnel")) == 0
 }
 
-// An inspection as it was saved when a browser had just one name.
-data OldInspection { finished_at: Moment, filings: List<Filing> }
+// An inspection as it was saved when a browser had just one name, and no sign could be refiled.
+data OldInspection { finished_at: Moment, filings: List<OldFiling> }
 OldInspection is json.Json
 
+data OldFiling { trial: Trial, transition: Transition, tray: Side, ms: Int }
+OldFiling is json.Json
+
+fn old_inspection(filings: [Filing], age: Duration) -> OldInspection {
+  OldInspection {
+    finished_at: Clock.now() - age,
+    filings: filings.map(filing => OldFiling {
+      trial: filing.trial,
+      transition: filing.transition,
+      tray: filing.tray,
+      ms: filing.ms,
+    }),
+  }
+}
+
 fn saved_text(filings: [Filing], age: Duration = 0s) -> Text {
-  json.encode(OldInspection { finished_at: Clock.now() - age, filings })
+  json.encode(old_inspection(filings, age))
 }
 
 // Opens the lobby in a browser that has these texts as its saved inspections.
@@ -281,10 +298,7 @@ test "whoever signs whichever certificate, no other name or answer changes, and 
   set_time_limit(3m)
   var rng = random.new(each(1..=3))
   originals = List.filled_by(4, at => {
-    OldInspection {
-      finished_at: Clock.now() - at * 1h,
-      filings: steady_filings(at, reading_ms: line_delays[at]),
-    }
+    old_inspection(steady_filings(at, reading_ms: line_delays[at]), at * 1h)
   })
 
   tabs = [lobby_with(originals.map(original => json.encode(original))), open_tab("/")]
@@ -500,6 +514,15 @@ test "a lapse in an old certificate is in the ledger, but in no figure or plot" 
   tab.click("See all 75 signs")
   marked = tab.texts(css(".ledger tbody tr")).filter(line => line.contains("lapse"))
   expect marked.size == 1 and marked[0].ends_with("2900 ms Valid, but a lapse")
+}
+
+test "an old inspection's mistakes stay mistakes, and its report doesn't mention refiling" {
+  tab = lobby_with([saved_text(void_round())])
+  open_line(tab, 1)
+  tab.click("See all 75 signs")
+  expect text_of(tab, ".score > *") == "56 of 75 | filed correctly"
+  expect text_of(tab, ".ledger dd") == "53 | 19 | 3 | 0 | 0 | 0"
+  expect not tab.screen().lower_ascii().contains("refil")
 }
 
 test "all of a long name shows on a narrow phone" {

@@ -9,7 +9,7 @@ data Answer { filing: Filing, group_size: Int, group_mean: F64 }
 pub fn audit(rounds: [List<Filing>]) -> Verdict? {
   var counted = List<List<Answer>>()
   for filings in rounds {
-    valid = filings.filter(filing => filing.is_valid())
+    valid = filings.filter(filing => filing.refiled_ms is none and filing.is_valid())
     mixes =
       Set.of(valid.map(filing => (filing.trial.rule, filing.trial.wording(), filing.transition)))
     if valid.size < 54 or mixes.size < 18 { continue }

@@ -55,6 +55,15 @@ pub fn with_mistakes(take filings: List<Filing>, spoiled: [Group]) -> List<Filin
   filings
 }
 
+// Puts every mistake right, 300 ms after it was made.
+pub fn with_refiling(take filings: List<Filing>) -> List<Filing> {
+  for edit filing in filings {
+    if filing.tray != filing.trial.answer() { filing.refiled_ms = filing.ms + 300 }
+  }
+
+  filings
+}
+
 // Every answer takes `usual_ms`, but for the first misleading sign's.
 pub fn with_one_at(ms: Int, usual_ms: Int = 500) -> List<Filing> {
   var filings = steady_filings(1).map(filing => Filing { ..filing, ms: usual_ms })

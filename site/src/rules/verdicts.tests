@@ -2,7 +2,7 @@ import random
 import ./auditor
 import ./inspectors {
   misfile, spread_out, steady_filings, timed_filings, uneven_round, void_round, with_mistakes,
-  with_one_at,
+  with_one_at, with_refiling,
 }
 
 fn verdict_of(filings: [Filing]) -> Verdict {
@@ -66,6 +66,13 @@ test "there's no verdict if a whole group was answered wrongly" {
   }
 
   expect assess(filings) == :none_in(hardest)
+}
+
+test "refiling changes no figure, and makes up for no missing answer" (seed: Int) {
+  expect verdict_of(with_refiling(with_lopsided_mistakes(seed))) == steady
+  expect assess(with_refiling(void_round())) == :too_few(53)
+  expect assess(with_refiling(with_mistakes(steady_filings(seed), [groups[3]; 4])))
+    == :none_in(groups[3])
 }
 
 test "the margins match a sum done by hand" {
@@ -154,7 +161,9 @@ fn with_erratic_times(seed: Int) -> List<Filing> {
   var filings = steady_filings(seed), rng = random.new(seed)
   for edit filing in filings { filing.ms = rng.between(150, 4000) }
   for _ in 0..rng.below(19) { misfile(edit filings[rng.below(75)]) }
-  filings
+
+  // Mistakes in the first half are refiled.
+  with_refiling(filings[..37]) + filings[37..]
 }
 
 test "every figure matches the auditor's, for an erratic inspector" (seed: Int) {

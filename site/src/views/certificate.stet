@@ -8,6 +8,7 @@ import ../rules/verdicts { Delay, Outcome, Verdict }
 
 pub view Certificate(entry: Entry, outcome: Outcome) {
   answers = entry.answers()
+  refiled = answers.count(filing => filing.is_refiled())
 
   <article class="certificate">
     <p class="eyebrow">
@@ -22,7 +23,9 @@ pub view Certificate(entry: Entry, outcome: Outcome) {
     <footer>
       <p class="score">
         <b>"{count_right(answers)} of {answers.size}"</b>
-        <span>"filed correctly"</span>
+        <span>
+          "filed correctly" if refiled > 0 { ", {refiled} of them refiled" }
+        </span>
       </p>
       <Seal/>
       <p><i>"H. Pilcrow"</i><span>"Supervisor, unread"</span></p>

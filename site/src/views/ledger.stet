@@ -28,7 +28,7 @@ fn line_for(number: Int, round: Str, filing: Filing, is_lapse: Bool) -> Line {
     rule: filing.trial.rule.label,
     word: filing.trial.wording().label,
     after: filing.transition.label,
-    ms: filing.ms,
+    ms: filing.final_ms(),
     standing: if is_lapse { "Valid, but a lapse" } else { filing.standing().label },
   }
 }
@@ -46,6 +46,7 @@ const columns: List<data_table.Column> = [
 
 pub view Ledger(rounds: List<List<Filing>>) {
   live answers = rounds.flat_map(round => round)
+  live has_refiled = @answers.any(filing => filing.is_refiled())
   live lines = lines_for(rounds)
   live table = data_table.table(@lines, line => "{line.number}", columns)
 
@@ -53,6 +54,7 @@ pub view Ledger(rounds: List<List<Filing>>) {
     <h2>"The ledger"</h2>
     <dl>
       for standing in Standing.all {
+        if standing == :refiled and not @has_refiled { continue }
         <div>
           <dt>{standing.label}</dt>
           <dd>"{@answers.count(filing => filing.standing() == standing)}"</dd>
@@ -71,6 +73,12 @@ pub view Ledger(rounds: List<List<Filing>>) {
       "A lapse took more than twice its round’s median for that rule and switch, unless its whole "
       "mix did. It’s counted among the valid answers, but its time is set aside."
     </p>
+    if @has_refiled {
+      <p class="note">
+        "A refiled sign is filed correctly, but its first answer was wrong, so it isn’t valid. "
+        "Its time runs to the press that put it right, and is in no average."
+      </p>
+    }
     <details>
       <summary>"See all {@answers.size} signs"</summary>
       <data_table.Table table={@table} label="Answers">

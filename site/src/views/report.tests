@@ -2,7 +2,9 @@ import test_tabs { css, open_tab, wait }
 import ../clerk { report_on, store_rounds }
 import ../player { next_sign, play, seated, text_of }
 import ../rules/filings { Filing }
-import ../rules/inspectors { timed_filings, uneven_round, void_round, with_mistakes, with_one_at }
+import ../rules/inspectors {
+  timed_filings, uneven_round, void_round, with_mistakes, with_one_at, with_refiling,
+}
 import ../rules/samples { groups }
 
 with test_tabs
@@ -148,4 +150,33 @@ test "the ledger gives each answer's round, and judges a lapse by that round alo
 
   expect labels == ["1", "2", "3 (void)"].flat_map(label => List.filled(75, "{label}"))
   expect lapses == ["2", "3 (void)"]
+}
+
+test "refiled signs are filed correctly, and are in the ledger but in no figure or plot" {
+  misleading = groups.filter(group => group.wording == :misleading)
+  rounds = [misleading, misleading[..1]].map(
+    spoiled => with_refiling(with_mistakes(timed_filings(), spoiled))
+  )
+  tab = report_on(rounds + [with_mistakes(timed_filings(), [groups[0]])])
+  expect text_of(tab, ".score > *") == "224 of 225 | filed correctly, 7 of them refiled"
+  expect text_of(tab, ".delay") == "0 ms | 0 ms" and tab.count(css(".by-word circle")) == 208
+  expect text_of(tab, ".ledger dt")
+    == "Valid | Wrong tray | Refiled | Warm-up | Too hasty | Too slow | Lapses"
+  expect text_of(tab, ".ledger dd") == "208 | 1 | 7 | 9 | 0 | 0 | 0"
+
+  tab.click("See all 225 signs")
+  var marked = List<Text>()
+  for page in 1..=9 {
+    tab.click("Page {page}")
+    marked.append(tab.texts(css(".ledger tbody tr")).filter(line => line.contains("Refiled")))
+  }
+
+  expect marked.size == 7 and marked.all(line => line.ends_with(" 800 ms Refiled"))
+}
+
+test "a notice says how many were refiled, and why they earn no verdict" {
+  tab = report_on([with_refiling(void_round())])
+  expect text_of(tab, ".score > *") == "75 of 75 | filed correctly, 19 of them refiled"
+  expect text_of(tab, ".reason") == "You gave 53 valid answers, and a verdict needs 54."
+  expect tab.has_text(css(".ledger"), "its first answer was wrong, so it isn’t valid")
 }
