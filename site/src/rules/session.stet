@@ -8,7 +8,7 @@ pub type Phase =
   | resting   // A shift is about to start.
   | briefing  // The rule is on display, and the sign is still to come.
   | showing(since_ms: Int)
-  | stamping  // The answer is in, and the inspector is being told how it went.
+  | stamping(since_ms: Int)  // The answer is in, and the inspector is being told how it went.
   | paused
   | finished
 
@@ -23,7 +23,7 @@ pub type Session {
 }
   claim match @phase {
     :finished => @filings.size == @trials.size > 0
-    :stamping => 0 < @filings.size <= @trials.size
+    :stamping(_) => 0 < @filings.size <= @trials.size
     else => @filings.size < @trials.size
   }
   // No sign is skipped or filed twice, and each is judged by the rule that it was dealt with.
@@ -62,10 +62,15 @@ pub type Session {
       @phase == old @phase or @held_up.has(@filings.size)
     }
   }
-  // The deal never changes, and nor does an answer that has been given.
+  // The deal never changes, and nor does an answer that has been given, except that a sign can be
+  // refiled while its "Misfiled" stamp is up. Even then, the first press stays on record.
   claim every method { @trials == old @trials }
   claim every method {
-    every at, filing in old @filings { @filings.get(at) == filing }
+    every at, filing in old @filings {
+      is_open = old @phase is :stamping(_) and at == old @filings.size - 1 and not filing.is_right()
+      @filings.get(at) is some(now)
+        and (now == filing or (is_open and now == Filing { ..filing, refiled_ms: now.refiled_ms }))
+    }
   }
 
 // What has to be so of the next sign, for its answer to get the right transition.
@@ -76,7 +81,7 @@ spec fn Session.is_next_sign_prepared(self) -> Bool {
     :resting | :paused => @held_up.has(next)
     :briefing | :showing(_) if @held_up.has(next) => @previous_rule is none
     :briefing | :showing(_) => knows_last_rule and next % 25 != 0
-    :stamping => knows_last_rule and not @held_up.has(next)
+    :stamping(_) => knows_last_rule and not @held_up.has(next)
     :finished => true
   }
 }
@@ -95,18 +100,18 @@ pub fn Session.trial(self) -> Trial { @trials[@position()] }
 pub fn Session.position(self) -> Int {
   claim 0 <= result < @trials.size
 
-  if @phase is :stamping | :finished { @filings.size - 1 } else { @filings.size }
+  if @phase is :stamping(_) | :finished { @filings.size - 1 } else { @filings.size }
 }
 
 pub fn Session.shift(self) -> Int { @position() / shift_size + 1 }
 
 pub fn Session.shift_count(self) -> Int { @trials.size.ceil_div(shift_size) }
 
-pub fn Session.is_running(self) -> Bool { @phase is :briefing | :showing(_) | :stamping }
+pub fn Session.is_running(self) -> Bool { @phase is :briefing | :showing(_) | :stamping(_) }
 
 // The answer that the inspector is being told about.
 pub fn Session.stamped(self) -> Filing? {
-  if @phase is :stamping { @filings.last() } else { none }
+  if @phase is :stamping(_) { @filings.last() } else { none }
 }
 
 // How many answers in a row have been right.
@@ -149,7 +154,7 @@ pub fn Session.file(edit self, tray: Side, pressed_ms: Int) -> Filing? {
 
   // It's timed from the moment that its sign was shown.
   claim if old @phase is :showing(shown_ms) and result is some(filing) {
-    filing.ms == pressed_ms - shown_ms and @phase == :stamping
+    filing.ms == pressed_ms - shown_ms and @phase == :stamping(shown_ms)
   }
 
   :showing(since_ms) = @phase else return none
@@ -159,16 +164,25 @@ pub fn Session.file(edit self, tray: Side, pressed_ms: Int) -> Filing? {
   filing = Filing { trial, transition, tray, ms: pressed_ms - since_ms }
   @filings.push(filing)
   @previous_rule = trial.rule
-  @phase = :stamping
+  @phase = :stamping(since_ms)
+  filing
+}
+
+// Puts a misfiled sign right, while its stamp is up.
+pub fn Session.refile(edit self, tray: Side, pressed_ms: Int) -> Filing? {
+  :stamping(since_ms) = @phase else return none
+  edit filing = @filings[@filings.size - 1]
+  if filing.is_right() or tray == filing.tray or pressed_ms - since_ms < filing.ms { return none }
+  filing.refiled_ms = pressed_ms - since_ms
   filing
 }
 
 pub fn Session.move_on(edit self) {
-  claim if old @phase is not :stamping { identical(self, old self) }
+  claim if old @phase is not :stamping(_) { identical(self, old self) }
   claim @filings == old @filings
 
   // The only breaks are those between shifts.
-  claim if old @phase is :stamping {
+  claim if old @phase is :stamping(_) {
     match @phase {
       :finished => @filings.size == @trials.size
       :resting => @filings.size % 25 == 0
@@ -177,20 +191,20 @@ pub fn Session.move_on(edit self) {
     }
   }
 
-  if @phase is not :stamping { return }
+  if @phase is not :stamping(_) { return }
   @phase = @after_stamping()
   if @phase is :resting { @held_up = proof_only(@held_up + [@filings.size]) }
 }
 
 // A pause after a shift's last answer does nothing, since a break is coming anyway.
 pub fn Session.pause(edit self) {
-  spec is_shift_over = old @phase is :stamping
+  spec is_shift_over = old @phase is :stamping(_)
     and (old @filings.size % 25 == 0 or old @filings.size == old @trials.size)
   claim @phase
     == if is_shift_over or old @phase is :resting | :finished { old @phase } else { Phase.paused }
   claim @filings == old @filings
 
-  if @phase is :stamping and @after_stamping() is not :briefing { return }
+  if @phase is :stamping(_) and @after_stamping() is not :briefing { return }
   if not @is_running() { return }
   @phase = :paused
   @held_up = proof_only(@held_up + [@filings.size])

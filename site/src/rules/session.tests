@@ -43,6 +43,46 @@ test "a press that was made before its sign was shown is no answer, even if it a
   expect session.file(:left, 1600)?.ms == 600
 }
 
+// Hangs the next sign at 1,000 ms, and puts it in the right-hand tray 400 ms later.
+fn send_right(edit session: Session) {
+  session.show(1000)
+  _ = session.file(:right, 1400)
+}
+
+test "a refiled sign is timed from its appearance, and is right but not valid" {
+  var session = started([:ink, :ink, :ink])
+  answer(edit session, :left)
+  send_right(edit session)
+  expect session.streak() == 0
+  expect session.refile(:left, 1700)?.final_ms() == 700
+  expect session.streak() == 2 and session.position() == 1
+
+  session.move_on()
+  answer(edit session, :left)
+  expect session.filings.map(filing => filing.standing()) == [:warm_up, :refiled, :valid]
+}
+
+test "only the other tray refiles a sign, only after the mistake, and only once" {
+  var session = started([:ink])
+  send_right(edit session)
+  expect session.refile(:right, 1500) is none and session.refile(:left, 1399) is none
+  expect session.refile(:left, 1400) is not none
+  expect session.refile(each(Side.left, Side.right), 1800) is none
+  expect session.filings.map(filing => filing.final_ms()) == [400]
+}
+
+test "a sign that was filed correctly, or whose stamp is gone, can't be refiled" {
+  (rule, is_paused) = (each(Rule.ink, Rule.position), each(false, true))
+  var session = started([rule, :ink])
+  send_right(edit session)
+  if rule == :position { expect session.refile(:left, 1500) is none }
+  if is_paused { session.pause() } else { session.move_on() }
+  expect session.refile(:left, 1600) is none
+  session.resume()
+  session.show(2000)
+  expect session.refile(:left, 2500) is none and not session.filings[0].is_refiled()
+}
+
 test "there's a break after each shift but the last" {
   var session = Session(deck.deal(7))
   for shift in 1..=3 {
@@ -55,7 +95,7 @@ test "there's a break after each shift but the last" {
   expect session.filings.count(filing => filing.is_valid()) == 72
 }
 
-type Step = resume | show | file(Side) | move_on | pause
+type Step = resume | show | file(Side) | refile(Side) | move_on | pause
 
 test "a session can be finished, whatever has happened in it" (steps: List<Step>) {
   var session = started([:ink, :arrow])
@@ -64,6 +104,7 @@ test "a session can be finished, whatever has happened in it" (steps: List<Step>
       :resume => session.resume()
       :show => session.show(0)
       :file(tray) => _ = session.file(tray, 500)
+      :refile(tray) => _ = session.refile(tray, 800)
       :move_on => session.move_on()
       :pause => session.pause()
     }

@@ -15,7 +15,7 @@ import ./wall { Wall }
 
 pub view Desk(sitting: Session) {
   trial = sitting.trial()
-  is_sign_up = sitting.phase is :showing(_) | :stamping
+  is_sign_up = sitting.phase is :showing(_) | :stamping(_)
 
   <div class="desk">
     <Progress sitting={sitting}/>
