@@ -2,6 +2,7 @@
 import page
 import storage
 import ./rules/careers { Inspection }
+import ./rules/filings { Filing }
 import ./rules/overtime { Entry, Obstacle }
 
 live saved = storage.records<Inspection>("inspections")
@@ -32,15 +33,21 @@ pub fn name_on(id: Str) -> Text? { @saved.all.get(id)?.bearer(@shared_name) }
 // Returns false if the certificate has been shredded.
 pub fn rename(id: Str, to: Str) -> Bool { @saved.change(id, inspection => inspection.sign(to)) }
 
-// Returns the entry that the round is now part of.
-pub fn keep(take inspection: Inspection, overtime_on: Text?) -> Entry {
+// Returns the round's id, and the entry that it's now part of.
+pub fn keep(take inspection: Inspection, overtime_on: Text?) -> (Text, Entry) {
   // Overtime gets a name too, in case another tab leaves it with no certificate to join.
   inspection.inherit_name(@certificates)
   inspection.posting =
     overtime_on.map(certificate => overtime.next_posting(@saved.all, certificate))
   id = page.uuid()
   @saved.set(id, inspection)
-  find(overtime_on else id) else panic("a round is kept in a new entry, or one that's on file")
+  entry = find(overtime_on else id) else panic("a round is kept in a new entry, or one that's on file")
+  (id, entry)
+}
+
+// A round that has been shredded stays shredded.
+pub fn amend(id: Str, filings: [Filing]) {
+  @saved.change(id, inspection => inspection.filings = filings)
 }
 
 pub fn shred() {

@@ -26,8 +26,13 @@ pub var overtime_on: Text? = none
 // Why the inspection on show isn't the overtime that it began as.
 pub var turned_away: Obstacle? = none
 
+// A finished round as it was saved, while its last stamp is still up.
+data Kept { round_id: Text, entry: Entry, obstacle: Obstacle? }
+var kept: Kept? = none
+
 pub live sitting: Session? = if @screen is :desk(current) { current } else { none }
 live phase = @sitting?.phase
+live stamped = @sitting?.stamped()
 live is_under_way = @sitting is some(current) and 0 < current.filings.size < current.trials.size
 
 pub fn begin_inspection() {
@@ -64,8 +69,13 @@ pub fn pause() {
 
 // The time is the event's own, so a busy page adds nothing to it.
 pub fn file(tray: Side, time_stamp: F64) {
+  pressed_ms = whole_ms(time_stamp)
   filed = if edit @screen is :desk(current) {
-    current.file(tray, whole_ms(time_stamp))
+    if current.stamped() is none {
+      current.file(tray, pressed_ms)
+    } else {
+      current.refile(tray, pressed_ms)
+    }
   } else {
     none
   }
@@ -74,7 +84,7 @@ pub fn file(tray: Side, time_stamp: F64) {
 }
 
 task keep_pace {
-  restart on @phase
+  restart on @phase, @stamped
 
   if @phase == :briefing {
     await sleep(briefing_time)
@@ -82,12 +92,12 @@ task keep_pace {
     // The sign is timed from the frame that draws it.
     frame_time = await Window.next_frame()
     if edit @screen is :desk(current) { current.show(whole_ms(frame_time)) }
-  } else if @sitting?.stamped() is some(filing) {
+  } else if @stamped is some(filing) {
     // An inspection is kept before its last stamp is over, since the page may be gone by then.
-    kept = completed_inspection().map(inspection => keep(inspection))
+    if completed_inspection() is some(inspection) { keep(inspection) }
     await sleep(time_to_dwell(filing.is_right()))
     if edit @screen is :desk(current) { current.move_on() }
-    if kept is some((entry, obstacle)) { open(entry, obstacle: obstacle) }
+    if @kept.take() is some(round) { open(round.entry, obstacle: round.obstacle) }
   }
 }
 
@@ -97,9 +107,19 @@ fn completed_inspection() -> Inspection? {
   Inspection { finished_at: Clock.now(), filings: current.filings }
 }
 
-fn keep(inspection: Inspection) -> (Entry, Obstacle?) {
+fn keep(inspection: Inspection) {
+  // A round comes here again if its last sign is refiled, and mustn't be saved as a second one.
+  if edit @kept is some(round) {
+    archive.amend(round.round_id, inspection.filings)
+
+    // The report opens from this copy, since another tab may have shredded the saved one.
+    round.entry.amend_last_round(inspection.filings)
+    return
+  }
+
   obstacle = if @overtime_on is some(id) { archive.obstacle_to_overtime(id) } else { none }
-  (archive.keep(inspection, if obstacle is none { @overtime_on } else { none }), obstacle)
+  (round_id, entry) = archive.keep(inspection, if obstacle is none { @overtime_on } else { none })
+  @kept = Kept { round_id, entry, obstacle }
 }
 
 fn time_to_dwell(is_right: Bool) -> Duration {

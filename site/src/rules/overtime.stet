@@ -28,6 +28,14 @@ spec fn is_balanced(answers: [Filing], rule: Rule) -> Bool {
 
 pub fn Entry.round_count(self) -> Int { 1 + @later_rounds.size }
 
+pub fn Entry.amend_last_round(edit self, filings: [Filing]) {
+  if @later_rounds.is_empty() {
+    @inspection.filings = filings
+  } else {
+    @later_rounds[@later_rounds.size - 1] = filings
+  }
+}
+
 fn Entry.has_room(self) -> Bool { @round_count() < most_rounds }
 
 pub fn Entry.verdict(self) -> Verdict? {

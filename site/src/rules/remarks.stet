@@ -27,6 +27,7 @@ pub fn explain(trial: Trial) -> Text {
 
 // What the supervisor says about an answer.
 pub fn remark_on(filing: Filing, streak: Int) -> Text {
+  if filing.is_refiled() { return "Better late." }
   if filing.is_right() { return praise(streak) }
   complaint = if filing.trial.wording() == :misleading { "You read it!" } else { "Wrong tray." }
   "{complaint} {explain(filing.trial)}"

@@ -32,7 +32,7 @@ pub view Desk(sitting: Session) {
         sign={if is_sign_up { some(trial.sign) } else { none }}
         bound_for={tray_earned(sitting.stamped())}
       >
-        if sitting.stamped() is some(filing) { <Stamp is_right={filing.is_right()}/> }
+        if sitting.stamped() is some(filing) { <Stamp key={filing.is_refiled()} filing={filing}/> }
       </Wall>
       if not sitting.is_running() { <Interval sitting={sitting}/> }
     </div>
@@ -48,7 +48,7 @@ fn mood_after(stamped: Filing?) -> Mood {
 // A misfiled sign stays on the wall, so that the inspector can see what went wrong.
 fn tray_earned(stamped: Filing?) -> Side? {
   filing = try stamped
-  if filing.is_right() { filing.tray } else { none }
+  if filing.is_right() { filing.final_tray() } else { none }
 }
 
 fn remark(sitting: Session) -> Text {
@@ -94,8 +94,8 @@ view Progress(sitting: Session) {
   </header>
 }
 
-view Stamp(is_right: Bool) {
-  <span class="stamp" class.refused={not is_right}>
-    if is_right { "Filed" } else { "Misfiled" }
+view Stamp(filing: Filing) {
+  <span class="stamp" class.refused={not filing.is_right()}>
+    if filing.is_refiled() { "Refiled" } else if filing.is_right() { "Filed" } else { "Misfiled" }
   </span>
 }

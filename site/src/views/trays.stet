@@ -12,7 +12,7 @@ pub view Trays(sitting: Session) {
         <Tray
           side={side}
           rule={sitting.trial().rule}
-          sheets={sitting.filings.count(filing => filing.tray == side)}
+          sheets={sitting.filings.count(filing => filing.final_tray() == side)}
         />
       }
     </div>
