@@ -65,6 +65,20 @@ test("a right answer thumps, a wrong one buzzes, and a muted one is silent", () 
     assert.deepEqual(await tab.run(() => window.tones), ["triangle", "sawtooth"])
   }))
 
+test("a refiled sign thumps, and a press that was made before the mistake refiles nothing", () =>
+  withPage(listen, async tab => {
+    await startTraining(tab)
+    const before = Date.now() / 1000 + 0.01
+    await sleep(60)
+    await press(tab, "j")
+    await press(tab, "j")
+    await press(tab, "f", before)
+    assert.deepEqual(await texts(tab, ".stamp"), ["Misfiled"])
+    await press(tab, "f")
+    await press(tab, "f")
+    assert.deepEqual(await tab.run(() => window.tones), ["sawtooth", "triangle"])
+  }))
+
 test("a page that's hidden is paused, even if it keeps the focus", () =>
   withPage(() => {}, async tab => {
     await startTraining(tab)

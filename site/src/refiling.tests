@@ -221,3 +221,76 @@ test "overtime's last sign is saved when it's misfiled, and amended when it's re
   expect text_of(tab, ".personnel tbody :is(.counted, .name)") == "2 of 2 rounds count | North"
   expect score(reopened()) == expected
 }
+
+// Returns while the last sign's "Misfiled" stamp is up.
+fn misfile_last(tab: BrowserTab) -> Seen {
+  file_signs(tab, 1, 74)
+  misfile(tab)
+}
+
+fn file_lines() -> Text {
+  text_of(open_tab("/"), ".personnel tbody :is(.counted, .name)")
+}
+
+test "a last sign that's refiled at once is saved in one round, and the next round is its own" {
+  set_time_limit(2m)
+  tab = seated()
+  is_store_full = each(false, true)
+  tab.set_storage_full(is_store_full)
+  tab.press(misfile_last(tab).answer)
+  expect_stamp_for(tab, 450ms)
+  expect score(tab) == "75 of 75 filed correctly, 1 of them refiled"
+  expect tab.texts(css(".delay"))[0] == "+40 ms"
+  expect text_of(tab, ".ledger dd") == "71 | 0 | 1 | 3 | 0 | 0 | 0"
+  expect file_lines() == if is_store_full { "" } else { "Unnamed" }
+
+  tab.set_storage_full(false)
+  _ = begin_overtime(tab)
+  _ = misfile_last(tab)
+  wait(2s)
+  expect file_lines() == "2 of 2 rounds count | Unnamed"
+  expect score(reopened()) == "149 of 150 filed correctly, 1 of them refiled"
+}
+
+test "refiling a fifth round's last sign makes no sixth, and another tab follows it" {
+  set_time_limit(2m)
+  (tab, other) = (report_on(List.filled(4, uneven_round())), reopened())
+  _ = begin_overtime(tab)
+  seen = misfile_last(tab)
+  wait(100ms)
+  expect score(other) == "374 of 375 filed correctly"
+  refile(tab, seen)
+  wait(1s)
+  for reader in [tab, other] {
+    expect text_of(reader, ".turned-away, .score > *")
+      == "375 of 375 | filed correctly, 1 of them refiled"
+  }
+
+  expect file_lines() == "5 of 5 rounds count | North"
+}
+
+test "refiling a last sign keeps a name that another tab has just typed" {
+  set_time_limit(2m)
+  tab = seated()
+  seen = misfile_last(tab)
+  wait(100ms)
+  reopened().type("Your name", "South")
+  refile(tab, seen)
+  wait(1s)
+  expect file_lines() == "South"
+  expect score(reopened()) == "75 of 75 filed correctly, 1 of them refiled"
+}
+
+test "refiling a last sign shows on the report, but doesn't bring back a round that's been shredded" {
+  set_time_limit(2m)
+  (tab, other) = (report_on([uneven_round(), uneven_round()]), open_tab("/"))
+  (button, total) = each(("Inspect again", 75), ("Work overtime", 225))
+  for label in [button, "Mute", "Ready"] { tab.click(label) }
+  seen = misfile_last(tab)
+  wait(100ms)
+  for label in ["Shred my file", "Shred it"] { other.click(label) }
+  refile(tab, seen)
+  wait(1s)
+  expect score(tab) == "{total} of {total} filed correctly, 1 of them refiled"
+  expect tab.value("Your name") == "" and open_tab("/").count(css(".personnel")) == 0
+}
