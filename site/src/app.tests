@@ -69,6 +69,23 @@ test "the report and the personnel file fit a phone" {
   expect not tab.overflows_horizontally(css("html"))
 }
 
+test "the card before the first sign mentions refiling, and all of it is in view" {
+  set_time_limit(2m)
+  tab = report_on([uneven_round()])
+  tab.type("Your name", "WWWWWWWWW ".repeat(3))
+  button = each("Start with training", "Begin inspection", "Work overtime")
+  if button != "Work overtime" { tab.click("Back to the lobby") }
+  tab.click(button)
+  expect tab.has_text(css(".interval"), "The other tray refiles a mistake.")
+  for (width, height) in [(320, 480), (320, 561), (385, 465), (568, 270), (800, 300)] {
+    tab.resize(width, height)
+    box = tab.bounding_box(css(".interval"))
+    expect box.x >= 0.0 and box.x + box.width <= F64(width)
+    expect box.y >= 0.0 and box.y + box.height <= F64(height)
+    expect not tab.overflows_horizontally(css(".interval"))
+  }
+}
+
 test "overtime's card is in view with any name, and the progress strip is no stub" {
   set_time_limit(2m)
   tab = report_on([uneven_round()])

@@ -28,7 +28,10 @@ view Break(sitting: Session) {
     } else {
       <h2>"Take your seat, Inspector"</h2>
     }
-    <p>"Press ← or F for the left tray, and → or J for the right, or tap them. Esc pauses."</p>
+    <p class="instructions">
+      "Press ← or F for the left tray, and → or J for the right, or tap them. "
+      "The other tray refiles a mistake. Esc pauses."
+    </p>
   } else {
     right = count_right(sitting.filings[sitting.filings.size - shift_size..])
     <h2>"Tea break"</h2>
