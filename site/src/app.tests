@@ -37,6 +37,28 @@ test "the whole desk is in view, and the sign hangs on the side that it should" 
   }
 }
 
+test "every tray's label fits, and the trays stay apart and in view" {
+  set_time_limit(2m)
+  tab = open_tab("/")
+  for label in ["Start with training", "Mute", "Ready"] { tab.click(label) }
+
+  // Each of these signs brings a new rule.
+  for count in 1..=7 {
+    seen = next_sign(tab)
+    if count is 1 | 4 | 7 {
+      for (width, height) in [(320, 480), (568, 270), (800, 300), (800, 360), (1280, 800)] {
+        tab.resize(width, height)
+        expect not tab.overflows_horizontally(css(".tray, .tray .label"))
+        trays = tab.bounding_boxes(css(".tray"))
+        expect trays[0].x >= 0.0 and trays[1].x + trays[1].width <= F64(width)
+        expect not trays[0].overlaps(trays[1])
+      }
+    }
+
+    tab.press(seen.answer)
+  }
+}
+
 test "a notice doesn't lie over a tray while a sign is up" {
   tab = open_tab("/")
   tab.resize(844, 390)

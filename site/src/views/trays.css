@@ -5,7 +5,14 @@
   background: linear-gradient(transparent 35%, #3c2715 35% 37%, #7a5230 37%, #96683d 90%, #4d321b 90%);
 }
 
-.trays { display: flex; justify-content: space-between; width: var(--room-width); margin-inline: auto }
+/* In a short window the signs shrink, but a tray stays as wide as its label needs. */
+.trays {
+  --tray-width: max(var(--sign-width), min(44vw, 9rem));
+  display: flex;
+  justify-content: space-between;
+  width: max(var(--room-width), var(--tray-width) * 2 + 1rem);
+  margin-inline: auto;
+}
 
 .tray {
   position: relative;
@@ -14,7 +21,7 @@
   place-items: center;
   align-content: center;
   gap: 1.2dvh;
-  width: var(--sign-width);
+  width: var(--tray-width);
   height: auto;
   min-height: min(8rem, 16dvh);
   padding: 1.2dvh 0.5rem;
