@@ -41,7 +41,8 @@ pub fn keep(take inspection: Inspection, overtime_on: Text?) -> (Text, Entry) {
     overtime_on.map(certificate => overtime.next_posting(@saved.all, certificate))
   id = page.uuid()
   @saved.set(id, inspection)
-  entry = find(overtime_on else id) else panic("a round is kept in a new entry, or one that's on file")
+  entry =
+    find(overtime_on else id) else panic("a round is kept in a new entry, or one that's on file")
   (id, entry)
 }
 

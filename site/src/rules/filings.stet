@@ -39,7 +39,11 @@ pub fn Filing.final_tray(self) -> Side {
 pub fn Filing.final_ms(self) -> Int { @refiled_ms else @ms }
 
 // Whether the sign ended up in its tray, at the first press or the second.
-pub fn Filing.is_right(self) -> Bool { @trial.accepts(@final_tray()) }
+pub fn Filing.is_right(self) -> Bool {
+  claim result == (@tray == @trial.answer() or @refiled_ms is not none)
+
+  @trial.accepts(@final_tray())
+}
 
 pub fn count_right(filings: [Filing]) -> Int { filings.count(filing => filing.is_right()) }
 

@@ -29,6 +29,8 @@ spec fn is_balanced(answers: [Filing], rule: Rule) -> Bool {
 pub fn Entry.round_count(self) -> Int { 1 + @later_rounds.size }
 
 pub fn Entry.amend_last_round(edit self, filings: [Filing]) {
+  claim @rounds() == old @rounds()[..old @later_rounds.size] + [filings]
+
   if @later_rounds.is_empty() {
     @inspection.filings = filings
   } else {

@@ -30,6 +30,10 @@ pub type Session {
   claim every at, filing in @filings { filing.trial == @trials[at] }
   // No sign is answered before it's shown.
   claim every filing in @filings { filing.ms >= 0 }
+  // Only a mistake is refiled, and not before it's made.
+  claim every filing in @filings {
+    if filing.refiled_ms is some(ms) { filing.tray != filing.trial.answer() and ms >= filing.ms }
+  }
   // A sign that was held up is a warm-up. Any other is compared with the sign just before it.
   claim every at, filing in @filings {
     match filing.transition {
@@ -154,7 +158,9 @@ pub fn Session.file(edit self, tray: Side, pressed_ms: Int) -> Filing? {
 
   // It's timed from the moment that its sign was shown.
   claim if old @phase is :showing(shown_ms) and result is some(filing) {
-    filing.ms == pressed_ms - shown_ms and @phase == :stamping(shown_ms)
+    filing.ms == pressed_ms - shown_ms
+      and filing.refiled_ms is none
+      and @phase == :stamping(shown_ms)
   }
 
   :showing(since_ms) = @phase else return none
@@ -170,6 +176,29 @@ pub fn Session.file(edit self, tray: Side, pressed_ms: Int) -> Filing? {
 
 // Puts a misfiled sign right, while its stamp is up.
 pub fn Session.refile(edit self, tray: Side, pressed_ms: Int) -> Filing? {
+  claim (result is not none)
+    == (old @phase is :stamping(shown_ms)
+      and old @filings.last() is some(first)
+      and not first.is_right()
+      and tray == first.trial.answer()
+      and pressed_ms >= shown_ms + first.ms)
+  claim if result is none { identical(self, old self) }
+
+  // It too is timed from the moment that its sign was shown.
+  claim if old @phase is :stamping(shown_ms) and result is some(filing) {
+    @filings.last() == filing
+      and filing.is_right()
+      and filing.refiled_ms is some(ms)
+      and ms == pressed_ms - shown_ms
+  }
+
+  // The press answers no other sign, and no sign is counted twice.
+  claim @filings.size == old @filings.size and @phase == old @phase
+
+  // Nobody gains or loses a valid answer by it.
+  claim @filings.filter(filing => filing.is_valid())
+    == old @filings.filter(filing => filing.is_valid())
+
   :stamping(since_ms) = @phase else return none
   edit filing = @filings[@filings.size - 1]
   if filing.is_right() or tray == filing.tray or pressed_ms - since_ms < filing.ms { return none }

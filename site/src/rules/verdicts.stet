@@ -78,6 +78,7 @@ pub fn timed_by_round(rounds: [List<Filing>]) -> List<List<Filing>> {
 pub fn valid_among(filings: [Filing]) -> List<Filing> {
   claim result.size == filings.count(filing => filing.is_valid())
   claim every filing in result { filing.tray == filing.trial.answer() }
+  claim every filing in result { filing.refiled_ms is none }
   claim every filing: Filing {
     result.has(filing) == (filings.has(filing) and filing.is_valid())
   }
