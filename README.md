@@ -2,7 +2,7 @@
 
 You're an inspector at the Ministry of Signs. File each sign left or right by its **ink**, its **position** or its **arrow**, whichever the supervisor's board says, while its word insists otherwise. After 75 signs, or about two minutes, a certificate separates the delay that reading cost you from the delay that switching rules did.
 
-Press **←** or **F** for the left tray, and **→** or **J** for the right, or tap the trays. Red ink goes left, and blue goes right. **Esc** pauses, and **Space** goes on. There's a short training. An inspection is kept in your browser from its last answer. An unfinished one doesn't outlast a reload, so the browser is told to ask before you reload or leave, though a phone may not.
+Press **←** or **F** for the left tray, and **→** or **J** for the right, or tap the trays. Red ink goes left, and blue goes right. If you hit the wrong tray, the other one refiles the sign. **Esc** pauses, and **Space** goes on. There's a short training. An inspection is kept in your browser from its last answer. An unfinished one doesn't outlast a reload, so the browser is told to ask before you reload or leave, though a phone may not.
 
 If the browser's store is full, you still get your certificate, with a warning that it wasn't saved, which is hidden during a shift. It's saved along with the next one, if there's room by then and the page is still open. A saved inspection that can't be read is left out of the personnel file, which says so, and is kept until you shred the file. The file also says if the browser won't open it.
 
@@ -69,10 +69,12 @@ These are proved, for every call that returns:
 
 - **Every sign has exactly one right answer under a rule,** and only the property that the rule names decides it. Red ink goes left and blue right, and a position or an arrow goes to its own side. A word is helpful if it names the right tray, by side or by color, and misleading if it names the other (`signs.stet`). How a sign is drawn is only tested.
 - **A full session has equal numbers of helpful and misleading signs for each rule:** eight of each, however it's shuffled (`deck.stet`). The build counts the two fixed decks, and the proof carries that count through the deal. That the page plays the whole deal, and that none of those signs opens a shift, are only tested.
-- **No sign is skipped or filed twice,** each is announced and judged by the rule that it was dealt with, and an answer is taken just when a sign is showing and the press wasn't made before it. Neither the deal nor an answer changes during a session (`session.stet`).
+- **No sign is skipped or filed twice,** each is announced and judged by the rule that it was dealt with, and a first answer is taken just when a sign is showing and the press wasn't made before it. The deal never changes during a session, and nor does an answer, except by refiling (`session.stet`).
 - **An answer's time runs from when its sign was shown to the press,** and is never negative (`session.stet`). The page supplies those two moments, and that's only tested.
+- **A sign is refiled exactly when its "Misfiled" stamp is up and the right tray is chosen,** by a press that wasn't made before the mistake. It's then filed correctly, and timed from its appearance to that press. Its first press stays on record, no other answer changes, and none is added (`session.stet`). That the page hands each press to just one of filing and refiling, ignores held keys, takes the stamp down on time and saves the refiling are only tested.
+- **A refiled sign is never valid,** and refiling leaves a round's valid answers just as they were (`filings.stet`, `session.stet`, `verdicts.stet`). The scores and the ledger's marks are only tested.
 - **A sign that was seen before a pause is never valid.** An answer is a warm-up exactly when a break or a pause held its sign up. Any other is marked as a new rule or the same one by the sign just before it, even if that was misfiled (`session.stet`). That the page pauses when it should is only tested.
-- **Wrong answers are excluded from the timing,** and so are warm-ups and answers that are too quick or too slow. The outcome is the same as if they were struck from the list (`verdicts.stet`).
+- **Wrong answers are excluded from the timing,** and so are refiled signs, warm-ups and answers that are too quick or too slow. The outcome is the same as if they were struck from the list (`verdicts.stet`).
 - **Too few valid answers produce no verdict.** There's a verdict exactly when at least 54 answers are valid and each of the 18 groups has one, and the reason for a refusal is true. A valid answer belongs to the group of its own rule, word and switch, and to no other (`verdicts.stet`, `samples.stet`, `filings.stet`). The sums that are done on the groups are only tested.
 - **Exactly the lapses are set aside** from a round's valid answers, by the rule above, and that leaves no group without a time (`lapses.stet`). Whether a round counts doesn't depend on them.
 - **No time from a wrong answer, a lapse or a void round is averaged.** The combined figures depend only on the valid answers that aren't lapses, in the rounds that count. There's a combined verdict exactly when some round counts, and it says truly how many do (`verdicts.stet`). That the plots, the chart and the ledger use those same answers is only tested.
@@ -92,12 +94,13 @@ These are only tested:
 - The delays, margins and averages are right. A made-up inspector's known delays are recovered exactly, wherever the mistakes fall, and an erratic one's match a second way of doing the sums (`auditor.tests`), over one to five rounds.
 - The page draws the rule and the sign that it judges by, times answers correctly, and shows the right figures, plots and tables. The page tests play whole sessions from the markup.
 - A press that reaches the page late is still timed from when it was made. test/live.mjs plays the built page on a real clock, with keys, clicks and taps.
-- The desk fits windows down to 320 by 480 and 568 by 270, and no message covers it during a shift. A printout has the certificate alone.
+- The desk, its trays' labels and the card before the first sign fit windows down to 320 by 480 and 568 by 270, and no message covers it during a shift. A printout has the certificate alone.
 - Overtime is offered when it should be, and its round ends up where it should, across reloads, two tabs, shredding and a full store.
+- Refiling a round's last sign amends that round and adds none, across reloads, two tabs, shredding and a full store. A round that was saved before there was refiling opens with no mention of it.
 - A report of five rounds fits 320 pixels, with its date on one line. So do overtime's card, with any name, and a full-width progress strip.
 - Each certificate starts with the right name and keeps its own, across reloads and two tabs, and so does one that was saved with the browser's single name.
 - All of a name shows on the certificate, the printout and the personnel file, down to 320 pixels wide. test/names.mjs measures the certificate's field, and searches the browser's stores for a shredded name.
-- Each answer starts the right tone, unless it's muted, and counts even if the browser refuses sound.
+- Each answer or refiling starts the right tone, unless it's muted, and counts even if the browser refuses sound.
 - A sign's color, side and arrow look as they should. test/pixels.mjs reads them from screenshots of the 12 training signs, on a desktop and on a phone in dark mode.
 - The rule shows for its 450 ms, and Esc, the Pause button, hiding the tab and losing the focus each pause the session.
 - What's saved and shredded, including with a full store, a store that won't open, an inspection or a name that can't be read, or two tabs. A reload asks first just when answers would be lost.
