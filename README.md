@@ -72,7 +72,7 @@ These are proved, for every call that returns:
 - **No sign is skipped or filed twice,** each is announced and judged by the rule that it was dealt with, and a first answer is taken just when a sign is showing and the press wasn't made before it. The deal never changes during a session, and nor does an answer, except by refiling (`session.stet`).
 - **An answer's time runs from when its sign was shown to the press,** and is never negative (`session.stet`). The page supplies those two moments, and that's only tested.
 - **A sign is refiled exactly when its "Misfiled" stamp is up and the right tray is chosen,** by a press that wasn't made before the mistake. It's then filed correctly, and timed from its appearance to that press. Its first press stays on record, no other answer changes, and none is added (`session.stet`). That the page hands each press to just one of filing and refiling, ignores held keys, takes the stamp down on time and saves the refiling are only tested.
-- **A refiled sign is never valid,** and refiling leaves a round's valid answers just as they were (`filings.stet`, `session.stet`, `verdicts.stet`). The scores and the ledger's marks are only tested.
+- **A refiled sign is never valid,** and refiling leaves a round's valid answers just as they were (`filings.stet`, `session.stet`, `verdicts.stet`). The scores, and the ledger's marks and times, are only tested.
 - **A sign that was seen before a pause is never valid.** An answer is a warm-up exactly when a break or a pause held its sign up. Any other is marked as a new rule or the same one by the sign just before it, even if that was misfiled (`session.stet`). That the page pauses when it should is only tested.
 - **Wrong answers are excluded from the timing,** and so are refiled signs, warm-ups and answers that are too quick or too slow. The outcome is the same as if they were struck from the list (`verdicts.stet`).
 - **Too few valid answers produce no verdict.** There's a verdict exactly when at least 54 answers are valid and each of the 18 groups has one, and the reason for a refusal is true. A valid answer belongs to the group of its own rule, word and switch, and to no other (`verdicts.stet`, `samples.stet`, `filings.stet`). The sums that are done on the groups are only tested.
