@@ -65,29 +65,41 @@ A round has three shifts, each of one warm-up sign and 24 timed ones. The 72 tim
 
 ## The rules that it keeps
 
-These are proved, for every call that returns:
+The rules below are proved of the code that deals, judges and measures, provided that it finishes without a panic. **The page around that code is only tested:** what it draws, which presses and times it passes on, when it pauses, and what it saves and erases. REVIEWS.md lists the bugs that have been found there.
 
-- **Every sign has exactly one right answer under a rule,** and only the property that the rule names decides it. Red ink goes left and blue right, and a position or an arrow goes to its own side. A word is helpful if it names the right tray, by side or by color, and misleading if it names the other (`signs.stet`). How a sign is drawn is only tested.
-- **A full session has equal numbers of helpful and misleading signs for each rule:** eight of each, however it's shuffled (`deck.stet`). The build counts the two fixed decks, and the proof carries that count through the deal. That the page plays the whole deal, and that none of those signs opens a shift, are only tested.
-- **No sign is skipped or filed twice,** each is announced and judged by the rule that it was dealt with, and a first answer is taken just when a sign is showing and the press wasn't made before it. The deal never changes during a session, and nor does an answer, except by refiling (`session.stet`).
-- **An answer's time runs from when its sign was shown to the press,** and is never negative (`session.stet`). The page supplies those two moments, and that's only tested.
-- **A sign is refiled exactly when its "Misfiled" stamp is up and the right tray is chosen,** by a press that wasn't made before the mistake. It's then filed correctly, and timed from its appearance to that press. Its first press stays on record, no other answer changes, and none is added (`session.stet`). That the page hands each press to just one of filing and refiling, ignores held keys, takes the stamp down on time and saves the refiling are only tested.
-- **A refiled sign is never valid,** and refiling leaves a round's valid answers just as they were (`filings.stet`, `session.stet`, `verdicts.stet`). The scores, and the ledger's marks and times, are only tested.
-- **A sign that was seen before a pause is never valid.** An answer is a warm-up exactly when a break or a pause held its sign up. Any other is marked as a new rule or the same one by the sign just before it, even if that was misfiled (`session.stet`). That the page pauses when it should is only tested.
-- **Wrong answers are excluded from the timing,** and so are refiled signs, warm-ups and answers that are too quick or too slow. The outcome is the same as if they were struck from the list (`verdicts.stet`).
-- **Too few valid answers produce no verdict.** There's a verdict exactly when at least 54 answers are valid and each of the 18 groups has one, and the reason for a refusal is true. A valid answer belongs to the group of its own rule, word and switch, and to no other (`verdicts.stet`, `samples.stet`, `filings.stet`). The sums that are done on the groups are only tested.
-- **Exactly the lapses are set aside** from a round's valid answers, by the rule above, and that leaves no group without a time (`lapses.stet`). Whether a round counts doesn't depend on them.
-- **No time from a wrong answer, a lapse or a void round is averaged.** The combined figures depend only on the valid answers that aren't lapses, in the rounds that count. There's a combined verdict exactly when some round counts, and it says truly how many do (`verdicts.stet`). That the plots, the chart and the ledger use those same answers is only tested.
-- **Overtime only adds.** As the saved rounds are put together, each goes on the end of its own certificate if that has fewer than five, and otherwise gets its own line. None is lost, no name, date or earlier round changes, and a certificate whose first round counts has a verdict (`overtime.stet`). That the page saves a round for the right certificate, and that rounds are taken in the order that they were worked, are only tested.
-- **Balanced rounds make a balanced certificate,** with equal numbers of helpful and misleading signs for each rule (`overtime.stet`). That each saved round is one whole deal is only tested.
-- **Naming a certificate changes neither its answers nor its date** (`careers.stet`). That the page names the one on show, and no other, is only tested.
-- **No average mixes certificates with different names.** Each is made from all the certificates in the name that heads it, and every name that has two gets one (`careers.stet`). Which spellings count as one name, the order of the certificates, the name that each is given, their weights and the sums are only tested.
-- **A rank's title ends in "(provisional)" exactly when its delay could be chance,** and the sentence under a delay says so in just the same cases (`findings.stet`). The bare titles are private to that file. That each of the four places passes the reading delay, and shows the whole title, is only tested.
-- **Every deal's seed is a random number, and the file is shredded only after a yes** (`app.stet`). These two cover every call of `deal` and `shred`, and rest on Stet's experimental model of a page. That the seed mixes the signs well, that the yes was to the right question, and that no other code erases an inspection are only tested.
+Signs and answers:
+
+- **Every sign has exactly one right answer under a rule,** and only the property that the rule names decides it. Red ink goes left and blue right, and a position or an arrow goes to its own side. A word is helpful if it names the right tray, by side or by color, and misleading if it names the other (`signs.stet`).
+- **Every round is dealt eight helpful and eight misleading signs for each rule,** however it's shuffled (`deck.stet`). Rounds that are balanced make a balanced certificate (`overtime.stet`). That each saved round is one whole deal, and that none of those signs opens a shift, are only tested.
+- **No sign is skipped or answered twice,** and each is judged by the rule that it was dealt with. A first answer is taken exactly when the sign is showing and the press wasn't made before it appeared. The deal never changes during a round, and nor does an answer, except by refiling (`session.stet`).
+- **An answer's time runs from the sign's appearance to the press,** and is never negative (`session.stet`).
+- **A sign is refiled exactly when its "Misfiled" stamp is up and the right tray is chosen,** by a press that wasn't made before the mistake. It's then filed correctly, and timed from its appearance to that press. Its first press stays on record, no other answer changes, and none is added (`session.stet`).
+- **A sign that a break or a pause holds up is a warm-up, and is never valid,** even if it was seen before the pause. Every other sign counts as "new rule" or "same rule" by comparison with the one just before it, even if that was misfiled (`session.stet`).
+
+Verdicts:
+
+- **Wrong answers are excluded from the timing,** and so are refiled signs, warm-ups and answers that are too quick or too slow. None of them is valid, and a round's result is the same as if they were struck out (`filings.stet`, `verdicts.stet`).
+- **Too few valid answers produce no verdict.** A round earns one exactly when at least 54 of its answers are valid and each of the 18 groups has one. If it's refused, the reason is true. A valid answer belongs to the group of its own rule, word and switch, and to no other (`verdicts.stet`, `samples.stet`).
+- **Lapses are set aside, and no other valid answer is.** That leaves no group without a time, and never makes a round void (`lapses.stet`, `verdicts.stet`).
+- **When rounds are combined, no time from a wrong answer, a lapse or a void round is averaged.** There's a combined verdict exactly when some round counts, and it says truly how many do (`verdicts.stet`).
+- **A rank ends in "(provisional)" exactly when its delay could be chance,** and the sentence under a delay says so in just the same cases (`findings.stet`).
+
+Those rules say which answers are used. The sums themselves are only tested: every delay, margin, average and score. So is the step that hands a certificate's rounds, each by itself, to those rules.
+
+Certificates:
+
+- **Overtime only adds.** When the saved rounds are put together, none is lost, and no name, date or earlier round changes. A round goes on the end of its own certificate if that has fewer than five, and otherwise gets its own line. A certificate whose first round counts keeps a verdict (`overtime.stet`). That no round is counted twice, and that rounds come in the order that they were worked, are only tested.
+- **Naming a certificate changes neither its answers nor its date** (`careers.stet`).
+- **No average mixes certificates with different names.** Each is made from all the certificates in its name, and every name that has two gets one (`careers.stet`). Which name a certificate starts with, and which spellings count as one name, are only tested.
+
+Two rules are proved of the page itself, and rest on Stet's experimental model of a page (`app.stet`):
+
+- **Every deal starts from a random number.** That it mixes the signs well is only tested.
+- **Shredding starts only after a yes.** That the yes was to the right question, that shredding erases everything, and that nothing else erases an inspection are only tested.
 
 One rule is checked on every deal, which would panic otherwise: the deck has a sign for each rule and switch that the supervisor calls.
 
-These are only tested:
+The tests cover these, which aren't proved:
 
 - Dealing and measuring always finish, without a panic.
 - The 18 groups hold the same four mixes, and no word favors a tray. Each inspection has a new order, and a sign's place in it gives away neither its rule nor its tray, nor a timed sign's kind of word.
