@@ -43,3 +43,40 @@ README.md names both of these, so they aren't bugs, but each can mislead a playe
 - **Looks:** the desk and each of its cards at 145 window sizes, down to 320 by 480 and 568 by 270; forced colors; an Arabic locale; a time zone that's a day ahead; and printing, which takes one page either way up.
 
 I tried no other browser, real phone, screen reader or speaker.
+
+## 2027-01-08, second review, at 7e2d4e2
+
+The code hasn't changed since the review above, so its bugs stand, and I looked elsewhere. I played the built page in Chromium, and filled the store in the same way. I found two more bugs. Both need a store that won't save, but just one tab.
+
+### Bugs, worst first
+
+**4. Once the warning that a save failed is dismissed, later certificates go unsaved with no warning.**
+
+- Input: earn a certificate, and fill the store. Earn a second, and press Dismiss on "Your changes couldn't be saved on this device". Earn a third, sign it "Bo", and work a round of overtime on it. Go back to the lobby, and reload.
+- Right answer: the third certificate comes with a warning, and so does its overtime. README.md says that with a full store "you still get your certificate, with a warning that it wasn't saved". Bo may be the next person at the laptop, who never saw the first warning.
+- What it did: it gave no warning for the certificate, the name or the overtime. The personnel file listed Bo's two rounds just as it listed the saved certificate. The only hint was the browser's own question at the reload, which an unfinished round brings too. After the reload, the file had the first certificate alone.
+- It's the same if the dismissed warning was only about a typed name, or if the browser blocks the site's data. The warning came back only after a reload, or after a save had worked and another had failed. At 568 by 270, the warning covers Ready however the page is scrolled, so a player with no keyboard has to dismiss it.
+
+**5. While that warning is waiting, the desk opens scrolled, with Pause and even the rule off the screen.**
+
+- Input: at 740 by 320, as on a phone that's held sideways, fill the store and earn a certificate. Leave the warning up, scroll down to Inspect again, tap it, and tap Ready.
+- Right answer: all of the desk shows, as it does after the same steps with room in the store. SPEC.md has each sign judged by "the rule on display", and README.md says that the desk fits windows down to 568 by 270.
+- What it did: the signs were timed with the page scrolled down by 96 pixels, and a blank band under the trays. Only the bottom 12 of the board's 32 pixels showed, so the rule's name couldn't be read. The trays' labels still could. Pause, Mute and the tally were off the screen. The next shift was the same, and dismissing the warning put it right.
+- The board was also cut at 667 by 331 and 844 by 390. At 360 by 640 and 1366 by 650 it showed, but Pause, Mute and the tally didn't.
+
+### For the owner to decide
+
+- **Should the trays' labels fit with the browser's larger fonts?** With its default font at 24 pixels, "Hangs right" runs over its label's edge in a window of 360 by 640, and fits at 480 by 640. With 20 pixels, it runs over at 320 by 480. README.md doesn't say what font size its promise is for.
+
+### What else I tried, and found right
+
+- **Upgrades:** certificates that were earned in real builds of 971865e and 712deab, with overtime from 44b5215, keep their names, and their reports are word for word those of 44b5215. A tab that still runs 44b5215 can't save over a refiled round. A tab that's open across a redeploy of the same code still saves and shreds.
+- **The deal's fairness:** made-up players with no delays, who speed up, tire, favor a hand, or are quicker when a tray or a look repeats. Over 1,000 real deals each, neither delay was off by more than 4 ms on average.
+- **Interruptions:** staying at the reload question, leaving mid-shift and coming Back, going offline, and a tab that crashes just after a name is typed. Three tabs that finish overtime at the same moment lose no round, and count none twice.
+- **Hosting:** plain HTTP that isn't a secure context, where saving, copying and shredding work.
+- **Keys and the focus:** Space after a click on a tray, Pause or Mute; Space or Enter held on Ready; Space held on Leave; and a shredding question that's open while another tab shreds and then saves.
+- **Names:** typing in the middle of one, undo, a pasted line break, and both ways of typing an accent. Wide, Korean and Arabic names all show at 320 pixels.
+- **Long files:** the personnel file's second page, and the ledger sorted by time over three rounds. With 400 saved rounds and the processor slowed four to six times, a key in a name takes 70 ms, and the last sign can still be refiled.
+- **Looks:** the report and its printout in dark mode, with a message showing, and a phone that's turned during a sign.
+
+I too tried no other browser, real phone, screen reader or speaker.
