@@ -1,6 +1,7 @@
 import json
 import random
 import test_tabs { BrowserTab, css, open_tab, role, wait }
+import ./clerk { open_line }
 import ./player { play, play_to, seated, text_of }
 import ./rules/filings { Filing }
 import ./rules/inspectors { spread_out, steady_filings, timed_filings, void_round, with_one_at }
@@ -34,11 +35,6 @@ test "the personnel file lists every inspection, and averages just the certifica
   tab.click("Occasional Glancer")
   expect text_of(tab, ".delay") == "+40 ms | +130 ms"
   expect tab.value("Your name") == "Jo Finch" and tab.is_visible("Ministry of Signs · Mar 1, 2027")
-}
-
-// Opens the inspection on a line of the personnel file, where the newest is line 1.
-fn open_line(tab: BrowserTab, line: Int) {
-  tab.click(css(".personnel tbody tr:nth-child({line}) button"))
 }
 
 // The name that each line opens with, newest first. A notice has no field for one.

@@ -4,11 +4,10 @@ import test_tabs { BrowserTab, css, open_tab }
 import ./rules/careers { Inspection, Posting }
 import ./rules/filings { Filing }
 
-// Saves a certificate in North's name.
-pub fn store_rounds(tab: BrowserTab, id: Str, rounds: [List<Filing>]) {
+pub fn store_rounds(tab: BrowserTab, id: Str, rounds: [List<Filing>], name: Text? = "North") {
   for serial, filings in rounds {
     posting: Posting? = if serial == 0 { none } else { Posting { certificate: id, serial } }
-    text = json.encode(Inspection { finished_at: Clock.now(), filings, name: "North", posting })
+    text = json.encode(Inspection { finished_at: Clock.now(), filings, name, posting })
     tab.store_file("inspections/{id}{"+".repeat(serial)}", text.bytes)
   }
 }
@@ -25,4 +24,9 @@ pub fn report_on(rounds: [List<Filing>]) -> BrowserTab {
   store_rounds(tab, "north", rounds)
   tab.close()
   reopened()
+}
+
+// Opens the inspection on a line of the personnel file, where the newest is line 1.
+pub fn open_line(tab: BrowserTab, line: Int) {
+  tab.click(css(".personnel tbody tr:nth-child({line}) button"))
 }

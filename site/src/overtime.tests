@@ -1,7 +1,7 @@
 import test_tabs { BrowserTab, css, open_tab, wait }
-import ./clerk { reopened, report_on }
+import ./clerk { open_line, reopened, report_on, store_rounds }
 import ./player { begin_overtime, play, play_to, play_unevenly, seated, text_of }
-import ./rules/inspectors { uneven_round }
+import ./rules/inspectors { steady_filings, uneven_round }
 
 with test_tabs
 
@@ -169,4 +169,47 @@ test "a round that's saved late overwrites neither another tab's round nor its n
     } else {
       "– | North | 5 of 5 rounds count | South"
     }
+}
+
+// Ann has these rounds at +200 ms, and Bo has a newer certificate at +40.
+fn store_ann_and_bo(rounds: Int, name: Text? = "Ann") {
+  tab = open_tab("/")
+  store_rounds(tab, "ann", List.filled(rounds, steady_filings(1, reading_ms: 200)), name: name)
+  wait(1m)
+  store_rounds(tab, "bo", [steady_filings(2, reading_ms: 40)], name: "Bo")
+  tab.close()
+}
+
+fn anns_report() -> BrowserTab {
+  tab = open_tab("/")
+  open_line(tab, 2)
+  tab
+}
+
+test "a fifth round that another tab has filled first is still Ann's, and in her average" {
+  set_time_limit(3m)
+  store_ann_and_bo(4)
+  (late, prompt) = (anns_report(), anns_report())
+  expect begin_overtime(late) == "Round 5 of the certificate for Ann"
+  _ = begin_overtime(prompt)
+  _ = play(prompt, reading_ms: 200)
+  _ = play(late, reading_ms: 200)
+
+  expect late.has_text(css(".turned-away"), "already has five rounds")
+  expect late.value("Your name") == "Ann"
+  expect file_lines() == "Ann | Bo | 5 of 5 rounds count | Ann"
+  expect text_of(open_tab("/"), ".career h3, .career .note, .career .delay")
+    == "Ann | This is the average of 2 certificates. | +200 ms | +130 ms"
+}
+
+test "overtime whose certificate can no longer be read is still Ann's, and in nobody's average" {
+  set_time_limit(2m)
+  store_ann_and_bo(1)
+  tab = anns_report()
+  _ = begin_overtime(tab)
+  _ = play(tab)
+  tab.store_file("inspections/ann", "smudged".bytes)
+  tab.reload()
+  expect tab.is_visible("This leaves out 1 saved inspection that the Ministry can’t read.")
+  expect file_lines() == "Ann | Bo" and tab.count(css(".career")) == 0
 }
