@@ -1,6 +1,8 @@
+import json
 import test_tabs { BrowserTab, css, open_tab, wait }
 import ./clerk { open_line, reopened, report_on, store_rounds }
 import ./player { begin_overtime, play, play_to, play_unevenly, seated, text_of }
+import ./rules/careers { Inspection, Posting }
 import ./rules/inspectors { steady_filings, uneven_round }
 
 with test_tabs
@@ -212,4 +214,42 @@ test "overtime whose certificate can no longer be read is still Ann's, and in no
   tab.reload()
   expect tab.is_visible("This leaves out 1 saved inspection that the Ministry can’t read.")
   expect file_lines() == "Ann | Bo" and tab.count(css(".career")) == 0
+}
+
+// What can keep a round from joining its certificate.
+type Mishap = filled | unreadable | missing
+
+fn befall_anns_certificate(tab: BrowserTab, mishap: Mishap) {
+  match mishap {
+    // Another tab's fifth round, which was worked first.
+    :filled => {
+      posting = Posting { certificate: "ann", serial: 4 }
+      fifth = Inspection { finished_at: Clock.now() - 1h, filings: uneven_round(), posting }
+      tab.store_file("inspections/fifth", json.encode(fifth).bytes)
+    }
+    :unreadable => tab.store_file("inspections/ann", "smudged".bytes)
+    :missing => tab.store_file("inspections/ann", none)
+  }
+}
+
+test "however overtime gets its own line, it has the name that its certificate had as it ended" {
+  set_time_limit(3m)
+  (mishap, is_before_end) = (each(Mishap.all), each(true, false))
+  store_ann_and_bo(4, name: none)
+  (tab, other) = (anns_report(), anns_report())
+  other.store(:local, "name", `"Ann"`)
+  _ = begin_overtime(tab)
+
+  // The certificate has a browser's old single name, unless another is typed during the round.
+  retyped: Text? = [some("Anna"), none, some("")][(Int(mishap) + Int(is_before_end)) % 3]
+  if retyped is some(name) { other.type("Your name", name) }
+  if is_before_end { befall_anns_certificate(other, mishap) }
+  _ = play(tab)
+  other.type("Your name", "Too late")
+  if not is_before_end { befall_anns_certificate(other, mishap) }
+
+  was_gone = is_before_end and mishap != :filled
+  newest = reopened()
+  expect text_of(newest, ".delay, .score b") == "+80 ms | +130 ms | 75 of 75"
+  expect newest.value("Your name") == if was_gone { "Bo" } else { retyped else "Ann" }
 }
