@@ -34,15 +34,16 @@ The 75 signs are one **round**, which is often too short to tell a delay from ch
 - Any certificate with fewer than five rounds offers overtime, as its main button while the rank is provisional. A notice of no verdict offers none, and nor does a certificate that another tab has shredded.
 - The card before the first sign says whose certificate it is, and which round.
 - A round is saved at its last answer. The certificate keeps its name, its date, its place in the personnel file, its earlier rounds and a verdict. Leaving or reloading sooner asks first, and loses only that round.
-- Rounds from two tabs are both added, and a certificate that's open in another tab follows them. If the certificate is by then shredded or has five rounds, the round becomes an ordinary new inspection, and the page says why.
-- Each round is saved by itself, so no tab overwrites another's round or name. If two tabs each add a fifth before hearing of the other's, as they can with a full store, the later gets a line of its own, with no message. So does a saved round whose certificate turns out to be gone or unreadable. It then has the name that a new certificate would have had, which is saved with it until the file is shredded.
+- Rounds from two tabs are both added, and a certificate that's open in another tab follows them. If the certificate is by then shredded or has five rounds, the round becomes a new inspection, and the page says why.
+- Each round is saved by itself, so no tab overwrites another's round or name. If two tabs each add a fifth before hearing of the other's, as they can with a full store, the later gets a line of its own, with no message. So does a saved round whose certificate turns out to be gone or unreadable.
+- Overtime that gets a line of its own, for whatever reason, has the name that its certificate had when the round ended. That name is saved with the round until the file is shredded. If the certificate was already shredded or unreadable, the round is named like any new inspection.
 - With overtime, the certificate, the printout, the copied result and the personnel file say how many rounds count. The rank, the plots and the rule-by-rule table follow the combined figures. A table gives each round's own, or why it's void, and a chart shows the combined reading delay and its margin after each counted round.
 - The ledger lists every answer with its round, and marks and counts the lapses, even in a void round.
 
 ## Names
 
 - Each certificate has its own name, of up to 32 characters, which is saved with it. Typing on one changes that one alone. All of a name can be read on a phone 320 pixels wide, and on the printout.
-- A new certificate starts with the name that the newest earlier one has at that moment, or blank if there's none. The newest is the one at the top of the personnel file, which goes by date. A notice of no verdict has no name.
+- A new inspection's certificate starts with the name that the newest earlier one has at that moment, or blank if there's none. The newest is the one at the top of the personnel file, which goes by date. A notice of no verdict has no name.
 - The personnel file shows the name on each certificate's line. It gives one average for each name that has two or more certificates, headed by that name as its newest certificate spells it.
 - Names that differ only in capitals, or in spaces at their ends, are the same. Blank names count together, as "Unnamed", apart from anyone who types that word.
 - A certificate that was saved when a browser had just one name keeps that name until it's typed on.

@@ -33,17 +33,21 @@ pub fn name_on(id: Str) -> Text? { @saved.all.get(id)?.bearer(@shared_name) }
 // Returns false if the certificate has been shredded.
 pub fn rename(id: Str, to: Str) -> Bool { @saved.change(id, inspection => inspection.sign(to)) }
 
-// Returns the round's id, and the entry that it's now part of.
-pub fn keep(take inspection: Inspection, overtime_on: Text?) -> (Text, Entry) {
-  // Overtime gets a name too, in case another tab leaves it with no certificate to join.
-  inspection.inherit_name(@certificates)
-  inspection.posting =
-    overtime_on.map(certificate => overtime.next_posting(@saved.all, certificate))
+// A finished round's id, the entry that it's now part of, and why it isn't the overtime that it
+// began as.
+pub data Kept { round_id: Text, entry: Entry, obstacle: Obstacle? }
+
+pub fn keep(take inspection: Inspection, overtime_on: Text?) -> Kept {
+  obstacle = if overtime_on is some(id) { obstacle_to_overtime(id) } else { none }
+  joined = if obstacle is none { overtime_on } else { none }
+
+  // Overtime that joins its certificate gets a name too, in case it's left with none to join.
+  inspection.inherit_name(if overtime_on is some(id) { name_on(id) } else { none }, @certificates)
+  inspection.posting = joined.map(certificate => overtime.next_posting(@saved.all, certificate))
   id = page.uuid()
   @saved.set(id, inspection)
-  entry =
-    find(overtime_on else id) else panic("a round is kept in a new entry, or one that's on file")
-  (id, entry)
+  entry = find(joined else id) else panic("a round is kept in a new entry, or one that's on file")
+  Kept { round_id: id, entry, obstacle }
 }
 
 // A round that has been shredded stays shredded.

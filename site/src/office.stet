@@ -27,8 +27,7 @@ pub var overtime_on: Text? = none
 pub var turned_away: Obstacle? = none
 
 // A finished round as it was saved, while its last stamp is still up.
-data Kept { round_id: Text, entry: Entry, obstacle: Obstacle? }
-var kept: Kept? = none
+var kept: archive.Kept? = none
 
 pub live sitting: Session? = if @screen is :desk(current) { current } else { none }
 live phase = @sitting?.phase
@@ -117,9 +116,7 @@ fn keep(inspection: Inspection) {
     return
   }
 
-  obstacle = if @overtime_on is some(id) { archive.obstacle_to_overtime(id) } else { none }
-  (round_id, entry) = archive.keep(inspection, if obstacle is none { @overtime_on } else { none })
-  @kept = Kept { round_id, entry, obstacle }
+  @kept = archive.keep(inspection, @overtime_on)
 }
 
 fn time_to_dwell(is_right: Bool) -> Duration {

@@ -30,8 +30,9 @@ pub fn Inspection.sign(edit self, name: Str) {
   @name = name
 }
 
-pub fn Inspection.inherit_name(edit self, newest_first: [Certificate]) {
-  if verdicts.counts(@filings) { @sign(newest_first.first()?.name else "") }
+// `worked_for` is the name on the certificate that this round was overtime for, unless that's gone.
+pub fn Inspection.inherit_name(edit self, worked_for: Text?, newest_first: [Certificate]) {
+  if verdicts.counts(@filings) { @sign(worked_for else newest_first.first()?.name else "") }
 }
 
 pub data Certificate { name: Text, verdict: Verdict }

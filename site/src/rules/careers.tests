@@ -35,12 +35,12 @@ test "each name has its own average, and someone who's called Unnamed isn't a bl
 
 test "no name is saved with a notice of no verdict" {
   var notice = Inspection { finished_at: Clock.now(), filings: [] }
-  notice.inherit_name([signed("North", 20)])
+  notice.inherit_name(each(none, some("South")), [signed("North", 20)])
   expect notice.name is none
 }
 
 test "a first certificate starts blank, even in a browser that has an old name" {
   var first = inspection_with(20)
-  first.inherit_name([])
+  first.inherit_name(none, [])
   expect first.bearer("North") == ""
 }
