@@ -80,6 +80,13 @@ pub fn play(tab: BrowserTab, reading_ms: Int = 80, mistakes: Int = 0) -> List<Se
   all
 }
 
+// Goes from one report to the next.
+pub fn earn_another(tab: BrowserTab) {
+  tab.click("Inspect again")
+  get_ready(tab)
+  _ = play(tab)
+}
+
 fn Seen.plain_ms(self, reading_ms: Int) -> Int {
   rule_ms = match @rule {
     "Ink" => 600

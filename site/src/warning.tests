@@ -1,0 +1,68 @@
+// The warning that a save failed.
+import test_tabs { BoundingBox, BrowserTab, css, open_tab, role, wait }
+import ./clerk { open_line, store_rounds }
+import ./player { earn_another, next_sign }
+import ./rules/inspectors { steady_filings }
+
+with test_tabs
+
+// Ann's certificate, in a browser whose sound is off.
+fn anns_report(browser: Str = "tab") -> BrowserTab {
+  tab = open_tab("/", browser: browser)
+  tab.store(:local, "sound", "false")
+  store_rounds(tab, "ann", [steady_filings(1)], name: "Ann")
+  open_line(tab, 1)
+  tab
+}
+
+fn warnings(tab: BrowserTab) -> Int {
+  tab.texts(role(:alert)).count(text => text.contains("couldn't be saved on this device"))
+}
+
+fn desk_parts(tab: BrowserTab) -> List<BoundingBox> {
+  tab.bounding_boxes(css(".rule, .place, .tray, .desk header button, .tally"))
+}
+
+fn scroll_down_and_tap(tab: BrowserTab, label: Str) {
+  tab.scroll_by(css(".certificate h1"), 0.0, tab.bounding_box(label).y - 100.0)
+  tab.tap(label)
+}
+
+test "with a warning waiting, every shift's desk is just where it is with room in the store" {
+  set_time_limit(3m)
+  (width, height) = each((740, 320), (568, 270), (360, 640), (1366, 650))
+  (tab, roomy) = (anns_report(), anns_report(browser: "roomy"))
+  tab.set_storage_full(true)
+
+  // A name brings the same warning as a certificate, and much sooner.
+  if width == 740 { earn_another(tab) } else { tab.type("Your name", "Anna") }
+  expect warnings(tab) == 1
+
+  for each_tab in [roomy, tab] {
+    each_tab.resize(width, height)
+    scroll_down_and_tap(each_tab, "Inspect again")
+    wait(1s)
+    each_tab.tap("Ready")
+  }
+
+  _ = next_sign(roomy)
+  expected = desk_parts(roomy)
+  roomy.close()
+  expect expected.size == 8
+  for box in expected {
+    expect box.x >= 0.0 and box.x + box.width <= F64(width)
+    expect box.y >= 0.0 and box.y + box.height <= F64(height)
+  }
+
+  for number in 1..=51 {
+    if number is 26 | 51 {
+      wait(1s)
+      expect warnings(tab) == 1
+      tab.tap("Ready")
+    }
+
+    seen = next_sign(tab)
+    if number is 1 | 26 | 51 { expect desk_parts(tab) == expected and warnings(tab) == 0 }
+    tab.press(seen.answer)
+  }
+}
