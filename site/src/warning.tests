@@ -1,7 +1,7 @@
 // The warning that a save failed.
 import test_tabs { BoundingBox, BrowserTab, css, open_tab, role, wait }
 import ./clerk { open_line, store_rounds }
-import ./player { earn_another, next_sign }
+import ./player { earn_another, next_sign, play_to }
 import ./rules/inspectors { steady_filings }
 
 with test_tabs
@@ -64,5 +64,58 @@ test "with a warning waiting, every shift's desk is just where it is with room i
     seen = next_sign(tab)
     if number is 1 | 26 | 51 { expect desk_parts(tab) == expected and warnings(tab) == 0 }
     tab.press(seen.answer)
+  }
+}
+
+// The page's styles change at several of these.
+const widths: List<Int> = [320, 385, 481, 568, 577, 740, 1366]
+const heights: List<Int> = [270, 289, 320, 385, 465, 480, 561, 640]
+
+type Scene = first_card | overtime_card | shift | pause | tea_break | graduation
+
+fn go_to(tab: BrowserTab, scene: Scene) {
+  match scene {
+    :overtime_card => tab.click("Work overtime")
+    :graduation => for label in ["Back to the lobby", "Start with training"] { tab.click(label) }
+    else => tab.click("Inspect again")
+  }
+
+  if scene is :first_card | :overtime_card { return }
+  tab.press("space")
+  if scene is :tea_break | :graduation {
+    play_to(tab, if scene == :tea_break { 25 } else { 12 })
+  }
+
+  if scene == :pause { tab.press("escape") }
+  wait(1s)
+}
+
+test "in any window, a warning moves nothing on the desk, and covers none of a card's buttons" {
+  set_time_limit(3m)
+  scene = each(Scene.all)
+  (tab, roomy) = (anns_report(), anns_report(browser: "roomy"))
+  tab.set_storage_full(true)
+  for each_tab in [roomy, tab] {
+    each_tab.type("Your name", "WWWWWWWWW ".repeat(3))
+    go_to(each_tab, scene)
+  }
+
+  for width in widths {
+    for height in heights {
+      if width < 568 and height < 480 { continue }
+      for each_tab in [roomy, tab] { each_tab.resize(width, height) }
+
+      // A page that's any taller could be scrolled.
+      expect tab.bounding_box(css("html")) == roomy.bounding_box(css("html"))
+      expect desk_parts(tab) == desk_parts(roomy)
+      expect warnings(tab) == if scene == :shift { 0 } else { 1 }
+      if scene == :shift { continue }
+
+      warning = tab.bounding_box(role(:alert))
+      expect warning.x >= 0.0 and warning.x + warning.width <= F64(width)
+      expect warning.y >= 0.0 and warning.y + warning.height <= F64(height)
+      buttons = tab.bounding_boxes(css(".interval button, .desk header button"))
+      expect buttons.size == 4 and not buttons.any(button => button.overlaps(warning))
+    }
   }
 }
