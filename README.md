@@ -107,7 +107,7 @@ The tests cover these, which aren't proved:
 - The delays, margins and averages are right. A made-up inspector's known delays are recovered exactly, wherever the mistakes fall, and an erratic one's match a second way of doing the sums (`auditor.tests`), over one to five rounds.
 - The page draws the rule and the sign that it judges by, times answers correctly, and shows the right figures, plots and tables. The page tests play whole sessions from the markup.
 - A press that reaches the page late is still timed from when it was made. test/live.mjs plays the built page on a real clock, with keys, clicks and taps.
-- The desk, its trays' labels and the card before the first sign fit windows down to 320 by 480 and 568 by 270, and no message covers it during a shift. A printout has the certificate alone.
+- The desk, its trays' labels and the card before the first sign fit windows down to 320 by 480 and 568 by 270, and no message covers or moves it during a shift. Between shifts, the warning that a save failed leaves the card's buttons free. A printout has the certificate alone.
 - Overtime is offered when it should be, and its round ends up where it should, across reloads, two tabs, shredding and a full store.
 - Refiling a round's last sign amends that round and adds none, across reloads, two tabs, shredding and a full store. A round that was saved before there was refiling opens with no mention of it.
 - A report of five rounds fits 320 pixels, with its date on one line. So do overtime's card, with any name, and a full-width progress strip.

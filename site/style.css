@@ -77,6 +77,14 @@ h1, h2, h3, p, ul, dl, dd, figure { margin: 0 }
 /* A message would cover the trays, and be read, so it waits for the next break. */
 .running .messages, .running ~ #notices { display: none !important }
 
+/* Stet makes room below the page for a notice, even a hidden one, which would let the desk scroll. */
+body:has(.desk) { padding-bottom: 0 }
+
+/* In a short window the card's buttons are at the foot. This leaves Mute and Pause free too. */
+@media (max-height: 38rem) {
+  body:has(.desk) #notices { inset: 0.2rem auto auto 0.2rem; margin: 0; max-width: calc(100vw - 8.5rem) }
+}
+
 @media (prefers-reduced-motion: reduce) {
   *, ::before, ::after { animation: none !important; transition: none !important }
 }

@@ -69,7 +69,7 @@ test "with a warning waiting, every shift's desk is just where it is with room i
 
 // The page's styles change at several of these.
 const widths: List<Int> = [320, 385, 481, 568, 577, 740, 1366]
-const heights: List<Int> = [270, 289, 320, 385, 465, 480, 561, 640]
+const heights: List<Int> = [270, 289, 320, 385, 465, 480, 561, 609]
 
 type Scene = first_card | overtime_card | shift | pause | tea_break | graduation
 
