@@ -30,3 +30,11 @@ pub fn report_on(rounds: [List<Filing>]) -> BrowserTab {
 pub fn open_line(tab: BrowserTab, line: Int) {
   tab.click(css(".personnel tbody tr:nth-child({line}) button"))
 }
+
+// The name on each line of the saved personnel file, after its rounds if it has overtime.
+pub fn file_lines() -> Text {
+  tab = open_tab("/")
+  lines = tab.texts(css(".personnel tbody :is(.counted, .name)")).join(" | ")
+  tab.close()
+  lines
+}

@@ -1,16 +1,11 @@
 import json
 import test_tabs { BrowserTab, css, open_tab, wait }
-import ./clerk { open_line, reopened, report_on, store_rounds }
+import ./clerk { file_lines, open_line, reopened, report_on, store_rounds }
 import ./player { begin_overtime, play, play_to, play_unevenly, seated, text_of }
 import ./rules/careers { Inspection, Posting }
 import ./rules/inspectors { steady_filings, uneven_round }
 
 with test_tabs
-
-// The name on each line of the personnel file, after its rounds if it has overtime.
-fn file_lines() -> Text {
-  text_of(open_tab("/"), ".personnel tbody :is(.counted, .name)")
-}
 
 fn shred_from_report(tab: BrowserTab) {
   for label in ["Back to the lobby", "Shred my file", "Shred it"] { tab.click(label) }

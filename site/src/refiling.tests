@@ -1,5 +1,5 @@
 import test_tabs { BrowserTab, css, open_tab, wait }
-import ./clerk { reopened, report_on }
+import ./clerk { file_lines, reopened, report_on }
 import ./player { Seen, begin_overtime, next_sign, seated, text_of }
 import ./rules/inspectors { uneven_round }
 
@@ -226,10 +226,6 @@ test "overtime's last sign is saved when it's misfiled, and amended when it's re
 fn misfile_last(tab: BrowserTab) -> Seen {
   file_signs(tab, 1, 74)
   misfile(tab)
-}
-
-fn file_lines() -> Text {
-  text_of(open_tab("/"), ".personnel tbody :is(.counted, .name)")
 }
 
 test "a last sign that's refiled at once is saved in one round, and the next round is its own" {

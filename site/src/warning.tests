@@ -1,7 +1,7 @@
 // The warning that a save failed.
 import test_tabs { BoundingBox, BrowserTab, css, open_tab, role, wait }
-import ./clerk { open_line, store_rounds }
-import ./player { earn_another, next_sign, play_to }
+import ./clerk { file_lines, open_line, store_rounds }
+import ./player { begin_overtime, earn_another, next_sign, play_to }
 import ./rules/inspectors { steady_filings }
 
 with test_tabs
@@ -118,4 +118,35 @@ test "in any window, a warning moves nothing on the desk, and covers none of a c
       expect buttons.size == 4 and not buttons.any(button => button.overlaps(warning))
     }
   }
+}
+
+fn dismiss_the_one_warning(tab: BrowserTab) {
+  expect warnings(tab) == 1
+  tab.click("Dismiss")
+  expect warnings(tab) == 0
+}
+
+test "each round and name that can't be saved brings the warning, though the last was dismissed" {
+  set_time_limit(4m)
+  tab = anns_report()
+  tab.set_storage_full(true)
+  for _ in 0..2 {
+    earn_another(tab)
+    dismiss_the_one_warning(tab)
+  }
+
+  tab.type("Your name", "Bo")
+  dismiss_the_one_warning(tab)
+  _ = begin_overtime(tab)
+  play_to(tab, 75)
+  wait(100ms)
+  expect tab.is_visible("Filed") and warnings(tab) == 0
+  wait(1s)
+  dismiss_the_one_warning(tab)
+
+  tab.set_storage_full(false)
+  earn_another(tab)
+  expect warnings(tab) == 0
+  tab.reload()
+  expect file_lines() == "Bo | 2 of 2 rounds count | Bo | Ann | Ann"
 }
