@@ -1,4 +1,6 @@
 // The warning that a save failed.
+import random
+import sim
 import test_tabs { BoundingBox, BrowserTab, css, open_tab, role, wait }
 import ./clerk { file_lines, open_line, store_rounds }
 import ./player { begin_overtime, earn_another, next_sign, play_to }
@@ -149,4 +151,45 @@ test "each round and name that can't be saved brings the warning, though the las
   expect warnings(tab) == 0
   tab.reload()
   expect file_lines() == "Bo | 2 of 2 rounds count | Bo | Ann | Ann"
+}
+
+type Step = fill | make_room | dismiss | sign | toggle_sound | earn
+
+test "whatever is saved or dismissed, there's one warning just while a new failure stands" {
+  set_time_limit(3m)
+  var rng = random.new(each(1..=3))
+  tab = anns_report()
+  var is_full = false, has_file_failed = false, has_sound_failed = false
+  for count in 1..=50 {
+    // A round takes long, so there's just one.
+    step = if count == 25 { Step.earn } else { Step.all[rng.below(Step.all.size - 1)] }
+    match step {
+      :fill | :make_room => {
+        is_full = step == :fill
+        tab.set_storage_full(is_full)
+      }
+      :dismiss => {
+        if has_file_failed or has_sound_failed { tab.click("Dismiss") }
+        (has_file_failed, has_sound_failed) = (false, false)
+      }
+      :sign => {
+        // It doesn't even flash up for a save that works.
+        may_warn = is_full or has_file_failed or has_sound_failed
+        sim.always(() => may_warn or warnings(tab) == 0, () => tab.type("Your name", "No. {count}"))
+        has_file_failed = is_full
+      }
+      :toggle_sound => {
+        for target in ["Inspect again", css("header .icon"), "Leave"] { tab.click(target) }
+        open_line(tab, 1)
+        has_sound_failed = is_full
+      }
+      :earn => {
+        earn_another(tab)
+        has_file_failed = is_full
+      }
+    }
+
+    wait(1s)
+    expect warnings(tab) == Int(has_file_failed or has_sound_failed)
+  }
 }
