@@ -4,7 +4,7 @@ You're an inspector at the Ministry of Signs. File each sign left or right by it
 
 Press **←** or **F** for the left tray, and **→** or **J** for the right, or tap the trays. Red ink goes left, and blue goes right. If you hit the wrong tray, the other one refiles the sign. **Esc** pauses, and **Space** goes on. There's a short training. An inspection is kept in your browser from its last answer. An unfinished one doesn't outlast a reload, so the browser is told to ask before you reload or leave, though a phone may not.
 
-If the browser's store is full, you still get your certificate, with a warning that it wasn't saved, which is hidden during a shift. It's saved along with the next one, if there's room by then and the page is still open. A saved inspection that can't be read is left out of the personnel file, which says so, and is kept until you shred the file. The file also says if the browser won't open it.
+If the browser's store is full, or it blocks the site's data, you still get your certificate. Every round or name that can't be saved brings a warning, even if an earlier one was dismissed. One shows at a time, and none during a shift. What wasn't saved is saved along with the next one, if there's room by then and the page is still open. A saved inspection that can't be read is left out of the personnel file, which says so, and is kept until you shred the file. The file also says if the browser won't open it.
 
 The page is HTML and SVG, written in Stet. Stet's pages are experimental, and this one has only been tried in Chromium. These commands need Node 22.15 or later, and some tests need Chromium.
 
@@ -124,4 +124,4 @@ Nobody has listened to the sounds, or tried a screen reader.
 
 In site/src, rules/ has the plain functions and their claims, and views/ has what's drawn. office.stet holds the session and its clock, and archive.stet holds what's saved. rules/overtime.stet puts the saved rounds together into certificates.
 
-It uses Stet's look, icons, data_table, dialog, toasts and shortcuts. From shortcuts it leaves the palette, the help sheet and the key caps, since the keys are painted on the trays. The card between shifts isn't a dialog, because the rule and the trays should stay in view around it. In a very short window it may overlap them.
+It uses Stet's look, icons, data_table, dialog, toasts and shortcuts. From shortcuts it leaves the palette, the help sheet and the key caps, since the keys are painted on the trays. The warning that a save failed isn't a toast, since the page can only take back a toast that has a second button. The card between shifts isn't a dialog, because the rule and the trays should stay in view around it. In a very short window it may overlap them.

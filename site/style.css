@@ -77,12 +77,31 @@ h1, h2, h3, p, ul, dl, dd, figure { margin: 0 }
 /* A message would cover the trays, and be read, so it waits for the next break. */
 .running .messages, .running ~ #notices { display: none !important }
 
-/* Stet makes room below the page for a notice, even a hidden one, which would let the desk scroll. */
+/* Stet makes room below the page for a notice of its own, even a hidden one, which would let the desk scroll. */
 body:has(.desk) { padding-bottom: 0 }
+
+.save-warning {
+  position: fixed;
+  z-index: 3;
+  inset: auto 1rem 1rem;
+  width: fit-content;
+  margin-inline: auto;
+  padding: 0.35rem 0.9rem;
+  border-radius: var(--radius);
+  color: var(--paper);
+  background: var(--soot);
+  box-shadow: var(--shadow);
+  font-size: 0.875rem;
+}
+
+.save-warning button { margin-left: 0.4rem; color: var(--brass); font: inherit; text-decoration: underline }
+
+/* The end of a page that scrolls can be brought clear of the warning. */
+main:has(.save-warning):not(:has(.desk)) { padding-bottom: 3rem }
 
 /* In a short window the card's buttons are at the foot. This leaves Mute and Pause free too. */
 @media (max-height: 38rem) {
-  body:has(.desk) #notices { inset: 0.2rem auto auto 0.2rem; margin: 0; max-width: calc(100vw - 8.5rem) }
+  .desk ~ .save-warning { inset: 0.2rem 8.5rem auto 0.2rem; margin: 0 }
 }
 
 @media (prefers-reduced-motion: reduce) {
@@ -91,7 +110,7 @@ body:has(.desk) { padding-bottom: 0 }
 
 /* Only the certificate is printed. */
 @media print {
-  main { min-height: 0; background: none }
+  main { min-height: 0; padding: 0 !important; background: none }
   .certificate ::placeholder { color: transparent }
-  .report > :not(.certificate) { display: none }
+  .report > :not(.certificate), .save-warning { display: none }
 }

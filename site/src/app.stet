@@ -7,6 +7,7 @@ import ./rules/deck
 import ./views/desk { Desk }
 import ./views/lobby { Lobby }
 import ./views/report { Report }
+import ./warning { Warning }
 
 // Whichever control begins an inspection, it's dealt from a random number, and never a fixed one.
 claim before deck.deal(seed) { Random.below(4_294_967_296) returned seed }
@@ -28,6 +29,7 @@ view Page() {
       :desk(sitting) => <Desk sitting={sitting}/>
       :report(entry) => <Report entry={entry}/>
     }
+    <Warning/>
     <dialog.ConfirmDialog/>
     <toasts.ToastList class="messages"/>
   </main>

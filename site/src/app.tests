@@ -65,11 +65,12 @@ test "a notice doesn't lie over a tray while a sign is up" {
   tab.set_storage_full(true)
   tab.click("Begin inspection")
   tab.click("Mute")
-  expect tab.is_visible(css("#notices"))
+  expect tab.is_visible(css(".save-warning"))
   tab.click("Ready")
   _ = next_sign(tab)
   tray = tab.bounding_box(css(".tray-left"))
-  expect tab.bounding_boxes(css(".tray-left, #notices")).filter(box => box.overlaps(tray)) == [tray]
+  expect tab.bounding_boxes(css(".tray-left, .save-warning")).filter(box => box.overlaps(tray))
+    == [tray]
 }
 
 test "the desk fits a phone that's held sideways" {

@@ -4,8 +4,9 @@ import storage
 import ./rules/careers { Inspection }
 import ./rules/filings { Filing }
 import ./rules/overtime { Entry, Obstacle }
+import ./warning
 
-live saved = storage.records<Inspection>("inspections")
+live saved = storage.records<Inspection>("inspections", shows_notice: false)
 
 // A browser used to have one name for all its certificates. Nothing sets it now.
 live saved_name = storage.slot<Text>("name", "")
@@ -31,7 +32,12 @@ pub fn obstacle_to_overtime(id: Str) -> Obstacle? { overtime.obstacle(find(id)) 
 pub fn name_on(id: Str) -> Text? { @saved.all.get(id)?.bearer(@shared_name) }
 
 // Returns false if the certificate has been shredded.
-pub fn rename(id: Str, to: Str) -> Bool { @saved.change(id, inspection => inspection.sign(to)) }
+pub fn rename(id: Str, to: Str) -> Bool {
+  var inspection = @saved.all.get(id) else return false
+  inspection.sign(to)
+  save(id, inspection)
+  true
+}
 
 // A finished round's id, the entry that it's now part of, and why it isn't the overtime that it
 // began as.
@@ -45,18 +51,36 @@ pub fn keep(take inspection: Inspection, overtime_on: Text?) -> Kept {
   inspection.inherit_name(if overtime_on is some(id) { name_on(id) } else { none }, @certificates)
   inspection.posting = joined.map(certificate => overtime.next_posting(@saved.all, certificate))
   id = page.uuid()
-  @saved.set(id, inspection)
+  save(id, inspection)
   entry = find(joined else id) else panic("a round is kept in a new entry, or one that's on file")
   Kept { round_id: id, entry, obstacle }
 }
 
 // A round that has been shredded stays shredded.
 pub fn amend(id: Str, filings: [Filing]) {
-  @saved.change(id, inspection => inspection.filings = filings)
+  inspection = @saved.all.get(id) else return
+  save(id, Inspection { ..inspection, filings })
+}
+
+fn save(id: Str, take inspection: Inspection) {
+  @saved.set(id, inspection)
+  follow_save()
+}
+
+action follow_save() {
+  restart if running
+
+  // An earlier failure stays in has_failed while this save is under way. The store takes its calls
+  // in order, so a read that's made after the save has begun is answered once it's over.
+  await next_draw()
+  _ = await Storage.get_file("inspections")
+  await until @saved.has_failed or @saved.is_saved
+  warning.note_save(:file, not @saved.is_saved)
 }
 
 pub fn shred() {
   for id in @saved.all.keys() + @saved.unreadable { @saved.remove(id) }
+  follow_save()
 
   // A shared name that couldn't be read may have been copied to "name.unread".
   for key in Storage.keys(:local) {

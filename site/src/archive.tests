@@ -559,6 +559,7 @@ test "a printout has the certificate, with all of a long name, and nothing else"
   set_time_limit(2m)
   tab = lobby_with([saved_text(steady_filings(1))])
   tab.click("Habitual Reader")
+  tab.set_storage_full(each(false, true))
   tab.type("Your name", "Maximiliana Featherstonehaugh Jr")
   tab.click("Copy result")
 

@@ -199,7 +199,7 @@ test "the page has the focus during a shift, whatever was clicked before it" {
   tab.set_storage_full(true)
   tab.click("Begin inspection")
   tab.click("Mute")
-  tab.click(css(each("#notices button", ".tray-left", ".remark", ".interval h2")))
+  tab.click(css(each(".save-warning button", ".tray-left", ".remark", ".interval h2")))
   tab.press("space")
   _ = next_sign(tab)
   expect tab.count(css("main:focus-within")) == 1

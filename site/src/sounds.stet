@@ -2,13 +2,17 @@
 // alert the inspector, and so alter the delay that's being measured.
 import browser
 import storage
+import ./warning
 
-live setting = storage.slot("sound", true)
+live setting = storage.slot("sound", true, shows_notice: false)
 pub live is_on = @setting.value
 
 var audio: AudioContext? = none
 
-pub fn toggle() { @setting.set(not @is_on) }
+pub fn toggle() {
+  @setting.set(not @is_on)
+  warning.note_save(:sound, @setting.has_failed)
+}
 
 pub fn stamp(is_right: Bool) {
   if not @is_on { return }

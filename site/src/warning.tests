@@ -179,9 +179,10 @@ test "whatever is saved or dismissed, there's one warning just while a new failu
         has_file_failed = is_full
       }
       :toggle_sound => {
-        for target in ["Inspect again", css("header .icon"), "Leave"] { tab.click(target) }
+        for target in ["Inspect again", css("header .icon")] { tab.click(target) }
+        has_sound_failed = tab.stored(:local, "sound") != "{tab.is_visible("Mute")}"
+        tab.click("Leave")
         open_line(tab, 1)
-        has_sound_failed = is_full
       }
       :earn => {
         earn_another(tab)
@@ -192,4 +193,13 @@ test "whatever is saved or dismissed, there's one warning just while a new failu
     wait(1s)
     expect warnings(tab) == Int(has_file_failed or has_sound_failed)
   }
+}
+
+test "Space on Dismiss takes the warning away, and doesn't begin the shift" {
+  tab = anns_report()
+  tab.set_storage_full(true)
+  tab.type("Your name", "Anna")
+  tab.click("Inspect again")
+  tab.press_in("Dismiss", "space")
+  expect warnings(tab) == 0 and tab.is_visible("Ready")
 }
