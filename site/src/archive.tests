@@ -1,7 +1,7 @@
 import json
 import random
 import test_tabs { BrowserTab, css, open_tab, role, wait }
-import ./clerk { open_line }
+import ./clerk { open_line, shred_file }
 import ./player { play, play_to, seated, text_of }
 import ./rules/filings { Filing }
 import ./rules/inspectors { spread_out, steady_filings, timed_filings, void_round, with_one_at }
@@ -260,12 +260,6 @@ fn old_file(name: Str) -> BrowserTab {
   tab.store(:local, "name", json.encode(name))
   tab.reload()
   tab
-}
-
-fn shred_file(tab: BrowserTab) {
-  tab.click("Shred my file")
-  tab.click("Shred it")
-  wait(1s)
 }
 
 table Signature | typed: Str | person: Str {

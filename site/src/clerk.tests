@@ -1,8 +1,9 @@
 // Puts certificates in a browser's store, as another tab would.
 import json
-import test_tabs { BrowserTab, css, open_tab }
+import test_tabs { BrowserTab, css, open_tab, wait }
 import ./rules/careers { Inspection, Posting }
 import ./rules/filings { Filing }
+import ./rules/inspectors { steady_filings }
 
 pub fn store_rounds(tab: BrowserTab, id: Str, rounds: [List<Filing>], name: Text? = "North") {
   for serial, filings in rounds {
@@ -37,4 +38,19 @@ pub fn file_lines() -> Text {
   lines = tab.texts(css(".personnel tbody :is(.counted, .name)")).join(" | ")
   tab.close()
   lines
+}
+
+// Ann's certificate, in a browser whose sound is off.
+pub fn anns_report(browser: Str = "tab") -> BrowserTab {
+  tab = open_tab("/", browser: browser)
+  tab.store(:local, "sound", "false")
+  store_rounds(tab, "ann", [steady_filings(1)], name: "Ann")
+  open_line(tab, 1)
+  tab
+}
+
+pub fn shred_file(tab: BrowserTab) {
+  tab.click("Shred my file")
+  tab.click("Shred it")
+  wait(1s)
 }

@@ -177,7 +177,7 @@ fn store_ann_and_bo(rounds: Int, name: Text? = "Ann") {
   tab.close()
 }
 
-fn anns_report() -> BrowserTab {
+fn older_report() -> BrowserTab {
   tab = open_tab("/")
   open_line(tab, 2)
   tab
@@ -186,7 +186,7 @@ fn anns_report() -> BrowserTab {
 test "a fifth round that another tab has filled first is still Ann's, and in her average" {
   set_time_limit(3m)
   store_ann_and_bo(4)
-  (late, prompt) = (anns_report(), anns_report())
+  (late, prompt) = (older_report(), older_report())
   expect begin_overtime(late) == "Round 5 of the certificate for Ann"
   _ = begin_overtime(prompt)
   _ = play(prompt, reading_ms: 200)
@@ -202,7 +202,7 @@ test "a fifth round that another tab has filled first is still Ann's, and in her
 test "overtime whose certificate can no longer be read is still Ann's, and in nobody's average" {
   set_time_limit(2m)
   store_ann_and_bo(1)
-  tab = anns_report()
+  tab = older_report()
   _ = begin_overtime(tab)
   _ = play(tab)
   tab.store_file("inspections/ann", "smudged".bytes)
@@ -231,7 +231,7 @@ test "however overtime gets its own line, it has the name that its certificate h
   set_time_limit(3m)
   (mishap, is_before_end) = (each(Mishap.all), each(true, false))
   store_ann_and_bo(4, name: none)
-  (tab, other) = (anns_report(), anns_report())
+  (tab, other) = (older_report(), older_report())
   other.store(:local, "name", `"Ann"`)
   _ = begin_overtime(tab)
 

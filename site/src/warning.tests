@@ -1,21 +1,11 @@
 // The warning that a save failed.
 import random
 import sim
-import test_tabs { BoundingBox, BrowserTab, css, open_tab, role, wait }
-import ./clerk { file_lines, open_line, store_rounds }
+import test_tabs { BoundingBox, BrowserTab, css, role, wait }
+import ./clerk { anns_report, file_lines, open_line }
 import ./player { begin_overtime, earn_another, next_sign, play_to }
-import ./rules/inspectors { steady_filings }
 
 with test_tabs
-
-// Ann's certificate, in a browser whose sound is off.
-fn anns_report(browser: Str = "tab") -> BrowserTab {
-  tab = open_tab("/", browser: browser)
-  tab.store(:local, "sound", "false")
-  store_rounds(tab, "ann", [steady_filings(1)], name: "Ann")
-  open_line(tab, 1)
-  tab
-}
 
 fn warnings(tab: BrowserTab) -> Int {
   tab.texts(role(:alert)).count(text => text.contains("couldn't be saved on this device"))
