@@ -47,7 +47,7 @@ The 75 signs are one **round**, which is often too short to tell a delay from ch
 - The personnel file shows the name on each certificate's line. It gives one average for each name that has two or more certificates, headed by that name as its newest certificate spells it.
 - Names that differ only in capitals, or in spaces at their ends, are the same. Blank names count together, as "Unnamed", apart from anyone who types that word.
 - A certificate that was saved when a browser had just one name keeps that name until it's typed on.
-- Shredding erases every name and every inspection. A certificate that's still open in another tab loses its name too. It can be signed and printed there, but isn't saved again.
+- Shredding erases every name and every inspection, including any name or finished round that an open tab has yet to save. A certificate that's still open in another tab loses its name too. It can be signed and printed there, but isn't saved again.
 
 ## How it measures
 

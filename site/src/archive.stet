@@ -1,12 +1,16 @@
 // What this browser remembers: finished rounds, and the names on their certificates.
 import page
 import storage
+import ./grapevine { News }
 import ./rules/careers { Inspection }
 import ./rules/filings { Filing }
 import ./rules/overtime { Entry, Obstacle }
 import ./warning
 
 live saved = storage.records<Inspection>("inspections", shows_notice: false)
+
+// The rounds that this tab has made or changed, and has yet to save.
+var unsaved = Set<Text>()
 
 // A browser used to have one name for all its certificates. Nothing sets it now.
 live saved_name = storage.slot<Text>("name", "")
@@ -63,6 +67,7 @@ pub fn amend(id: Str, filings: [Filing]) {
 }
 
 fn save(id: Str, take inspection: Inspection) {
+  @unsaved.add(id)
   @saved.set(id, inspection)
   follow_save()
 }
@@ -76,10 +81,42 @@ action follow_save() {
   _ = await Storage.get_file("inspections")
   await until @saved.has_failed or @saved.is_saved
   warning.note_save(:file, not @saved.is_saved)
+  await until @saved.is_saved
+  forget_unsaved()
+}
+
+fn forget_unsaved() {
+  @unsaved.clear()
+  warning.note_save(:file, false)
+}
+
+task listen_while_unsaved {
+  run while not @unsaved.is_empty()
+  restart on @saved.has_failed
+
+  // A save that's over at once needs no channel, so most page tests can do without Chromium.
+  if not @saved.has_failed { await sleep(1ms) }
+  grapevine.listen(news => hear(news))
+}
+
+fn hear(news: News) {
+  match news {
+    :shredded(ids) => erase(ids)
+  }
+}
+
+// Removing a round is the only way to keep it out of the next save.
+fn erase(ids: [Text]) {
+  for id in ids { @saved.remove(id) }
+  for id in @unsaved { @saved.remove(id) }
+  follow_save.stop()
+  forget_unsaved()
 }
 
 pub fn shred() {
-  for id in @saved.all.keys() + @saved.unreadable { @saved.remove(id) }
+  ids = @saved.all.keys() + @saved.unreadable
+  grapevine.tell(:shredded(ids))
+  erase(ids)
   follow_save()
 
   // A shared name that couldn't be read may have been copied to "name.unread".

@@ -1,0 +1,27 @@
+// What tabs tell each other. It doesn't go through the store, since that may be full.
+import browser
+import json { Json }
+
+pub type News = | shredded(ids: List<Text>)
+pub News is Json
+
+// A channel doesn't hear itself, so a tab has just one, which is made when it's first needed.
+var opened: BroadcastChannel? = none
+
+fn channel() -> BroadcastChannel? {
+  // A browser that blocks the site's data may refuse this too.
+  if @opened is none { @opened = BroadcastChannel("personnel file") catch _ { return none } }
+  @opened
+}
+
+pub fn tell(news: News) {
+  if channel() is some(open) { open.post_message(json.encode(news)) }
+}
+
+// Passes on what other tabs say, for as long as the task that calls this lasts.
+pub fn listen(hear: later nonblocking fn(News)) {
+  open = channel() else return
+  open.on_message(event => {
+    if json.try_decode<News>(event.data?.as_text() else "") is some(news) { hear(news) }
+  })
+}
