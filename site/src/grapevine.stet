@@ -10,7 +10,10 @@ var opened: BroadcastChannel? = none
 
 fn channel() -> BroadcastChannel? {
   // A browser that blocks the site's data may refuse this too.
-  if @opened is none { @opened = BroadcastChannel("personnel file") catch _ { return none } }
+  if @opened is none {
+    @opened = BroadcastChannel("personnel file") catch _ { return none }
+  }
+
   @opened
 }
 

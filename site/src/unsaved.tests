@@ -1,6 +1,6 @@
 // What one tab has failed to save, while another tab changes the file.
 import test_tabs { BrowserTab, css, open_tab, role, wait }
-import ./clerk { anns_report, file_lines, open_line, shred_file, store_rounds }
+import ./clerk { anns_report, file_lines, open_line, reopened, shred_file, store_rounds }
 import ./player { begin_overtime, earn_another, play, play_to, seated, text_of }
 import ./rules/inspectors { steady_filings }
 
@@ -103,4 +103,26 @@ test "shredding reaches another tab even if nothing was ever saved" {
   expect tab.count(css(".personnel")) == 0
   save_again(tab)
   expect file_lines() == "Cy"
+}
+
+test "a name that failed to save doesn't overwrite one that another tab has typed since" {
+  set_time_limit(2m)
+  tab = anns_report()
+  tab.set_storage_full(true)
+  tab.type("Your name", "Anna")
+  tab.set_storage_full(false)
+  reopened().type("Your name", "Bo")
+  earn_another(tab)
+  expect file_lines() == "Bo | Bo"
+}
+
+test "a name that failed to save is saved later, over one that another tab typed before" {
+  set_time_limit(2m)
+  tab = anns_report()
+  reopened().type("Your name", "Bo")
+  tab.set_storage_full(true)
+  tab.type("Your name", "Anna")
+  tab.set_storage_full(false)
+  earn_another(tab)
+  expect file_lines() == "Anna | Anna"
 }
