@@ -1,7 +1,10 @@
 // What one tab has failed to save, while another tab changes the file.
+import json
+import random
 import test_tabs { BrowserTab, css, open_tab, role, wait }
 import ./clerk { anns_report, file_lines, open_line, reopened, shred_file, store_rounds }
 import ./player { begin_overtime, earn_another, play, play_to, seated, text_of }
+import ./rules/careers { Inspection }
 import ./rules/inspectors { steady_filings }
 
 with test_tabs
@@ -36,6 +39,18 @@ test "shredding erases the overtime and the certificates that another tab failed
   expect file_lines() == "Unnamed"
 }
 
+// Returns once the round has been saved, while its last sign can still be refiled.
+fn misfile_last(tab: BrowserTab) {
+  for label in ["Inspect again", "Ready"] { tab.click(label) }
+  play_to(tab, 75, is_last_right: false)
+  wait(100ms)
+}
+
+fn refile(tab: BrowserTab) {
+  for side in ["left", "right"] { tab.press(side) }
+  wait(1s)
+}
+
 // Everything that a tab saves.
 type Work = name | certificate | overtime | refiling
 
@@ -49,12 +64,9 @@ fn fail_to_save(tab: BrowserTab, work: Work) {
       _ = play(tab)
     }
     :refiling => {
-      for label in ["Inspect again", "Ready"] { tab.click(label) }
-      play_to(tab, 75, is_last_right: false)
-      wait(100ms)
+      misfile_last(tab)
       tab.set_storage_full(true)
-      for side in ["left", "right"] { tab.press(side) }
-      wait(1s)
+      refile(tab)
     }
   }
 
@@ -125,4 +137,65 @@ test "a name that failed to save is saved later, over one that another tab typed
   tab.set_storage_full(false)
   earn_another(tab)
   expect file_lines() == "Anna | Anna"
+}
+
+test "however tabs' saves fail, a name only ever gives way to the one that was typed last" {
+  set_time_limit(3m)
+  var rng = random.new(each(1..=4))
+  first = anns_report()
+  wait(1m)
+  store_rounds(first, "newer", [steady_filings(2)], name: "Ann")
+  first.click("Back to the lobby")
+  tabs = [first, open_tab("/"), open_tab("/")]
+
+  // For each line, the last name that was typed on it, and in which tab.
+  var last: List<(Text, Int)> = [("Ann", 0), ("Ann", 0)], on_disk: List<Text> = ["Ann", "Ann"]
+  for _ in 0..50 {
+    (typist, line, is_full) = (rng.below(3), rng.below(2), rng.below(5) < 3)
+
+    // With so few names, one is often typed that's already on the disk.
+    last[line] = (["Ann", "Bo", "Cy", ""][rng.below(4)], typist)
+    tab = tabs[typist]
+    tab.set_storage_full(is_full)
+    open_line(tab, line + 1)
+    tab.type("Your name", last[line].0)
+    expect tab.value("Your name") == last[line].0
+    tab.click("Back to the lobby")
+    wait(1s)
+
+    now = ["newer", "ann"].map(id => saved_name(tab, id))
+    for at, (name, by) in last {
+      is_due = by == typist and not is_full
+      expect now[at] == name or (now[at] == on_disk[at] and not is_due)
+    }
+
+    on_disk = now
+  }
+}
+
+fn saved_name(tab: BrowserTab, id: Str) -> Text {
+  text = tab.stored_file("inspections/{id}")?.text() else panic("nothing was shredded")
+  json.decode<Inspection>(text).name else panic("it was saved with a name")
+}
+
+test "a refiling and another tab's name both last, whichever is made first or saved first" {
+  set_time_limit(2m)
+  (is_name_made_first, is_name_saved_first) = (each(true, false), each(true, false))
+  refiler = anns_report()
+  misfile_last(refiler)
+  signer = reopened()
+  signer.set_storage_full(true)
+  if not is_name_made_first { refile(refiler) }
+  signer.type("Your name", "Bo")
+  if is_name_made_first { refile(refiler) }
+  for tab in if is_name_saved_first { [signer, refiler] } else { [refiler, signer] } {
+    expect tab.count(role(:alert)) == 1
+    tab.click("Back to the lobby")
+    save_again(tab)
+  }
+
+  reader = open_tab("/")
+  open_line(reader, 2)
+  expect reader.value("Your name") == "Bo"
+  expect reader.has_text(css(".score"), "1 of them refiled")
 }
