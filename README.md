@@ -43,6 +43,7 @@ The 75 signs are one **round**, which is often too short to tell a delay from ch
 ## Names
 
 - Each certificate has its own name, of up to 32 characters, which is saved with it. Typing on one changes that one alone. All of a name can be read on a phone 320 pixels wide, and on the printout.
+- A certificate has the name that was typed on it last, in whichever tab. A name that failed to save is still saved later, if none has been typed on that certificate since.
 - A new inspection's certificate starts with the name that the newest earlier one has at that moment, or blank if there's none. The newest is the one at the top of the personnel file, which goes by date. A notice of no verdict has no name.
 - The personnel file shows the name on each certificate's line. It gives one average for each name that has two or more certificates, headed by that name as its newest certificate spells it.
 - Names that differ only in capitals, or in spaces at their ends, are the same. Blank names count together, as "Unnamed", apart from anyone who types that word.

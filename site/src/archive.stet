@@ -2,6 +2,7 @@
 import page
 import storage
 import ./grapevine { News }
+import ./rules/amendments { Amendment }
 import ./rules/careers { Inspection }
 import ./rules/filings { Filing }
 import ./rules/overtime { Entry, Obstacle }
@@ -9,14 +10,28 @@ import ./warning
 
 live saved = storage.records<Inspection>("inspections", shows_notice: false)
 
-// The rounds that this tab has made or changed, and has yet to save.
-var unsaved = Set<Text>()
+// The rounds that this tab has made or changed, and has yet to save, each with every change that
+// it has made or heard of meanwhile. `saved` keeps its own copy of these, and ignores the disk's.
+var unsaved = Map<Text, Amendment>()
+
+live rounds = amended(@saved.all, @unsaved)
+
+fn amended(
+  take all: Map<Text, Inspection>,
+  changes: Map<Text, Amendment>,
+) -> Map<Text, Inspection> {
+  for id, amendment in changes {
+    if edit all.get(id) is some(inspection) { amendment.apply(edit inspection) }
+  }
+
+  all
+}
 
 // A browser used to have one name for all its certificates. Nothing sets it now.
 live saved_name = storage.slot<Text>("name", "")
 pub live shared_name = @saved_name.value
 
-live by_id = overtime.collate(@saved.all)
+live by_id = overtime.collate(@rounds)
 
 // The newest comes first.
 pub live entries = @by_id.values().sorted_by(entry => entry.inspection.finished_at).reversed()
@@ -33,15 +48,10 @@ pub fn find(id: Str) -> Entry? { @by_id.get(id) }
 
 pub fn obstacle_to_overtime(id: Str) -> Obstacle? { overtime.obstacle(find(id)) }
 
-pub fn name_on(id: Str) -> Text? { @saved.all.get(id)?.bearer(@shared_name) }
+pub fn name_on(id: Str) -> Text? { @rounds.get(id)?.bearer(@shared_name) }
 
 // Returns false if the certificate has been shredded.
-pub fn rename(id: Str, to: Str) -> Bool {
-  var inspection = @saved.all.get(id) else return false
-  inspection.sign(to)
-  save(id, inspection)
-  true
-}
+pub fn rename(id: Str, to: Str) -> Bool { save(id, Amendment { name: to }) }
 
 // A finished round's id, the entry that it's now part of, and why it isn't the overtime that it
 // began as.
@@ -55,21 +65,29 @@ pub fn keep(take inspection: Inspection, overtime_on: Text?) -> Kept {
   inspection.inherit_name(if overtime_on is some(id) { name_on(id) } else { none }, @certificates)
   inspection.posting = joined.map(certificate => overtime.next_posting(@saved.all, certificate))
   id = page.uuid()
-  save(id, inspection)
+  @saved.set(id, inspection)
+  _ = save(id, Amendment {})
   entry = find(joined else id) else panic("a round is kept in a new entry, or one that's on file")
   Kept { round_id: id, entry, obstacle }
 }
 
-// A round that has been shredded stays shredded.
-pub fn amend(id: Str, filings: [Filing]) {
-  inspection = @saved.all.get(id) else return
-  save(id, Inspection { ..inspection, filings })
-}
+pub fn amend(id: Str, filings: [Filing]) { _ = save(id, Amendment { filings }) }
 
-fn save(id: Str, take inspection: Inspection) {
-  @unsaved.add(id)
-  @saved.set(id, inspection)
+// Saves a change, along with all that failed before. A round that has been shredded stays shredded,
+// and this returns false.
+fn save(id: Str, change: Amendment) -> Bool {
+  if not @saved.all.has(id) { return false }
+  @unsaved.get_or_insert(id, Amendment {}).add(change)
+  for round_id, amendment in @unsaved {
+    if amendment == Amendment {} { continue }
+    @saved.change(round_id, inspection => amendment.apply(edit inspection))
+
+    // This is said at every try, since another tab may only just have begun to listen.
+    grapevine.tell(:amended(round_id, amendment))
+  }
+
   follow_save()
+  true
 }
 
 action follow_save() {
@@ -102,13 +120,16 @@ task listen_while_unsaved {
 fn hear(news: News) {
   match news {
     :shredded(ids) => erase(ids)
+
+    // It waits for this tab's next save. One that was made now could overtake the other's typing.
+    :amended(id, change) => if edit @unsaved.get(id) is some(amendment) { amendment.add(change) }
   }
 }
 
 // Removing a round is the only way to keep it out of the next save.
 fn erase(ids: [Text]) {
   for id in ids { @saved.remove(id) }
-  for id in @unsaved { @saved.remove(id) }
+  for id, _ in @unsaved { @saved.remove(id) }
   follow_save.stop()
   forget_unsaved()
 }

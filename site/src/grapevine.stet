@@ -1,8 +1,9 @@
 // What tabs tell each other. It doesn't go through the store, since that may be full.
 import browser
 import json { Json }
+import ./rules/amendments { Amendment }
 
-pub type News = | shredded(ids: List<Text>)
+pub type News = shredded(ids: List<Text>) | amended(id: Text, amendment: Amendment)
 pub News is Json
 
 // A channel doesn't hear itself, so a tab has just one, which is made when it's first needed.

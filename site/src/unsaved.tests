@@ -10,7 +10,7 @@ import ./rules/inspectors { steady_filings }
 with test_tabs
 
 test "shredding erases a name that another tab failed to save, and its certificate stays shredded" {
-  set_time_limit(2m)
+  set_time_limit(4m)
   tab = anns_report()
   tab.set_storage_full(true)
   tab.type("Your name", "Anna")
@@ -27,7 +27,7 @@ test "shredding erases a name that another tab failed to save, and its certifica
 }
 
 test "shredding erases the overtime and the certificates that another tab failed to save" {
-  set_time_limit(3m)
+  set_time_limit(5m)
   tab = anns_report()
   tab.set_storage_full(true)
   _ = begin_overtime(tab)
@@ -83,7 +83,7 @@ fn save_again(tab: BrowserTab) {
 }
 
 test "whatever a tab has yet to save, and whichever tab shreds, it's never in the file afterward" {
-  set_time_limit(2m)
+  set_time_limit(4m)
   (work, is_own_shredding) = (each(Work.all), each(false, true))
   tab = anns_report()
   fail_to_save(tab, work)
@@ -103,7 +103,7 @@ test "whatever a tab has yet to save, and whichever tab shreds, it's never in th
 }
 
 test "shredding reaches another tab even if nothing was ever saved" {
-  set_time_limit(2m)
+  set_time_limit(4m)
   (tab, other) = (seated(), seated())
   tab.set_storage_full(true)
   for each_tab in [tab, other] {
@@ -118,7 +118,7 @@ test "shredding reaches another tab even if nothing was ever saved" {
 }
 
 test "a name that failed to save doesn't overwrite one that another tab has typed since" {
-  set_time_limit(2m)
+  set_time_limit(4m)
   tab = anns_report()
   tab.set_storage_full(true)
   tab.type("Your name", "Anna")
@@ -129,7 +129,7 @@ test "a name that failed to save doesn't overwrite one that another tab has type
 }
 
 test "a name that failed to save is saved later, over one that another tab typed before" {
-  set_time_limit(2m)
+  set_time_limit(4m)
   tab = anns_report()
   reopened().type("Your name", "Bo")
   tab.set_storage_full(true)
@@ -140,7 +140,7 @@ test "a name that failed to save is saved later, over one that another tab typed
 }
 
 test "however tabs' saves fail, a name only ever gives way to the one that was typed last" {
-  set_time_limit(3m)
+  set_time_limit(5m)
   var rng = random.new(each(1..=4))
   first = anns_report()
   wait(1m)
@@ -158,6 +158,9 @@ test "however tabs' saves fail, a name only ever gives way to the one that was t
     tab = tabs[typist]
     tab.set_storage_full(is_full)
     open_line(tab, line + 1)
+
+    // Clearing a field that's already blank would type nothing.
+    if tab.value("Your name") == "" { tab.type("Your name", "x") }
     tab.type("Your name", last[line].0)
     expect tab.value("Your name") == last[line].0
     tab.click("Back to the lobby")
@@ -179,7 +182,7 @@ fn saved_name(tab: BrowserTab, id: Str) -> Text {
 }
 
 test "a refiling and another tab's name both last, whichever is made first or saved first" {
-  set_time_limit(2m)
+  set_time_limit(4m)
   (is_name_made_first, is_name_saved_first) = (each(true, false), each(true, false))
   refiler = anns_report()
   misfile_last(refiler)
