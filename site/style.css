@@ -96,7 +96,8 @@ body:has(.desk) { padding-bottom: 0 }
 
 .save-warning button { margin-left: 0.4rem; color: var(--brass); font: inherit; text-decoration: underline }
 
-/* The end of a page that scrolls can be brought clear of the warning. */
+/* A button that gets the focus is scrolled clear of the warning, and so can the page's end be. */
+html:has(.save-warning) { scroll-padding-bottom: 6rem }
 main:has(.save-warning):not(:has(.desk)) { padding-bottom: 3rem }
 
 /* In a short window the card's buttons are at the foot. This leaves Mute and Pause free too. */

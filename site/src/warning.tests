@@ -193,3 +193,16 @@ test "Space on Dismiss takes the warning away, and doesn't begin the shift" {
   tab.press_in("Dismiss", "space")
   expect warnings(tab) == 0 and tab.is_visible("Ready")
 }
+
+test "a report's button that gets the focus isn't left under the warning" {
+  tab = anns_report()
+  tab.set_storage_full(true)
+  tab.type("Your name", "Anna")
+  button = tab.bounding_box("Work overtime")
+  tab.resize(1280, (button.y + button.height).to_int_clamped(0, 2000) + 20)
+  expect tab.bounding_box(css(".actions")).overlaps(tab.bounding_box(role(:alert)))
+  tab.press_in("Your name", "tab")
+  wait(1s)
+  expect tab.is_focused("Work overtime")
+  expect not tab.bounding_box(css(".actions")).overlaps(tab.bounding_box(role(:alert)))
+}
