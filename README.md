@@ -4,7 +4,11 @@ You're an inspector at the Ministry of Signs. File each sign left or right by it
 
 Press **←** or **F** for the left tray, and **→** or **J** for the right, or tap the trays. Red ink goes left, and blue goes right. If you hit the wrong tray, the other one refiles the sign. **Esc** pauses, and **Space** goes on. There's a short training. An inspection is kept in your browser from its last answer. An unfinished one doesn't outlast a reload, so the browser is told to ask before you reload or leave, though a phone may not.
 
-If the browser's store is full, or it blocks the site's data, you still get your certificate. Every round or name that can't be saved brings a warning, even if an earlier one was dismissed. One shows at a time, and none during a shift. What wasn't saved is saved along with the next one, if there's room by then and the page is still open. A saved inspection that can't be read is left out of the personnel file, which says so, and is kept until you shred the file. The file also says if the browser won't open it.
+If the browser's store is full, or it blocks the site's data, you still get your certificate. Every round or name that can't be saved brings a warning, even if an earlier one was dismissed. One shows at a time, and none during a shift. What wasn't saved is saved along with that tab's next round or name, if there's room by then and the page is still open. The warning stays until it's dismissed, that tab has saved what failed, or the file is shredded. A sound setting that can't be saved brings the same warning.
+
+A saved inspection that can't be read is left out of the personnel file, which says so, and is kept until you shred the file. The file also says if the browser won't open it.
+
+The desk and its trays' labels are promised to fit at the browser's standard font size, in windows down to 320 by 480 and 568 by 270.
 
 The page is HTML and SVG, written in Stet. Stet's pages are experimental, and this one has only been tried in Chromium. These commands need Node 22.15 or later, and some tests need Chromium.
 
@@ -15,13 +19,11 @@ The page is HTML and SVG, written in Stet. Stet's pages are experimental, and th
 
 ## Refiling
 
-**A question for the owner: should a refiled sign's time be averaged?** Here it isn't. SPEC.md excludes wrong answers from the timing, and the request for refiling didn't lift that rule. A refiled sign was answered wrongly, and its time includes the mistake and a scolding that names the right tray.
-
 - While a sign's "Misfiled" stamp is up, choosing the other tray **refiles** it, by key, click or tap. That goes for any sign in training, an inspection or overtime, including a round's last. The card before the first sign says so.
 - The stamp changes to "Refiled", the sign goes to its tray with a right answer's tone, and the supervisor says "Better late." The session moves on 450 ms after that press, which never answers the next sign.
 - The wrong tray again does nothing, and nor does a key that's held down, or any tray once a sign is filed or refiled. Once the stamp is gone, by time or by a pause, the sign stays misfiled. A pause after a shift's last answer leaves the stamp up, so that sign can still be refiled.
 - A refiled sign is **filed correctly**: on the progress strip, in the supervisor's "in a row", at the tea break, at the end of training and on the certificate. Its time runs from its appearance to the press that put it right.
-- It's never a **valid** answer. So it's in no timing figure or plot, and isn't one of the 54 that a verdict needs. An inspector can file 75 of 75 correctly, and still get no verdict.
+- A refiled sign is never a **valid** answer, and its time is never averaged. So it's in no timing figure or plot, and isn't one of the 54 that a verdict needs. An inspector can file 75 of 75 correctly, and still get no verdict.
 - Beside "filed correctly", a certificate or a notice says how many were refiled. The ledger marks and counts them, and says why they aren't valid. If there are none, the report doesn't mention refiling.
 - Refiling is saved with the round. A round is still saved at its last answer, and refiling that sign amends the saved round, unless another tab has shredded it by then.
 
@@ -92,6 +94,7 @@ Certificates:
 
 - **Overtime only adds.** When the saved rounds are put together, none is lost, and no name, date or earlier round changes. A round goes on the end of its own certificate if that has fewer than five, and otherwise gets its own line. A certificate whose first round counts keeps a verdict (`overtime.stet`). That no round is counted twice, and that rounds come in the order that they were worked, are only tested.
 - **Naming a certificate changes neither its answers nor its date** (`careers.stet`).
+- **A change that's only to a round's name leaves its answers alone, and one that's only to its answers leaves its name.** When two changes are put together, the later name wins (`amendments.stet`). Which changes a tab makes, and that other tabs hear of them in order, are only tested.
 - **No average mixes certificates with different names.** Each is made from all the certificates in its name, and every name that has two gets one (`careers.stet`). Which name a certificate starts with, and which spellings count as one name, are only tested.
 
 Two rules are proved of the page itself, and rest on Stet's experimental model of a page (`app.stet`):
@@ -110,6 +113,7 @@ The tests cover these, which aren't proved:
 - A press that reaches the page late is still timed from when it was made. test/live.mjs plays the built page on a real clock, with keys, clicks and taps.
 - The desk, its trays' labels and the card before the first sign fit windows down to 320 by 480 and 568 by 270, and no message covers or moves it during a shift. Between shifts, the warning that a save failed leaves the card's buttons free. A printout has the certificate alone.
 - Overtime is offered when it should be, and its round ends up where it should, across reloads, two tabs, shredding and a full store.
+- Overtime that gets its own line has the right name, whether its certificate is filled, unreadable or gone, before or after the round ends.
 - Refiling a round's last sign amends that round and adds none, across reloads, two tabs, shredding and a full store. A round that was saved before there was refiling opens with no mention of it.
 - A report of five rounds fits 320 pixels, with its date on one line. So do overtime's card, with any name, and a full-width progress strip.
 - Each certificate starts with the right name and keeps its own, across reloads and two tabs, and so does one that was saved with the browser's single name.
@@ -117,12 +121,14 @@ The tests cover these, which aren't proved:
 - Each answer or refiling starts the right tone, unless it's muted, and counts even if the browser refuses sound.
 - A sign's color, side and arrow look as they should. test/pixels.mjs reads them from screenshots of the 12 training signs, on a desktop and on a phone in dark mode.
 - The rule shows for its 450 ms, and Esc, the Pause button, hiding the tab and losing the focus each pause the session.
+- Each failed save brings one warning, in any order of saves and dismissals. test/unsaved.mjs tries a browser that blocks the site's data.
+- Shredding erases a name, a round or a refiling that any tab has yet to save, even a frozen one. A late save never undoes another tab's newer name, or its refiling.
 - What's saved and shredded, including with a full store, a store that won't open, an inspection or a name that can't be read, or two tabs. A reload asks first just when answers would be lost.
 
 Nobody has listened to the sounds, or tried a screen reader.
 
 ## The code
 
-In site/src, rules/ has the plain functions and their claims, and views/ has what's drawn. office.stet holds the session and its clock, and archive.stet holds what's saved. rules/overtime.stet puts the saved rounds together into certificates.
+In site/src, rules/ has the plain functions and their claims, and views/ has what's drawn. office.stet holds the session and its clock, and archive.stet holds what's saved. Tabs tell each other of names, refilings and shredding through grapevine.stet, which works with a full store. rules/overtime.stet puts the saved rounds together into certificates.
 
 It uses Stet's look, icons, data_table, dialog, toasts and shortcuts. From shortcuts it leaves the palette, the help sheet and the key caps, since the keys are painted on the trays. The warning that a save failed isn't a toast, since the page can only take back a toast that has a second button. The card between shifts isn't a dialog, because the rule and the trays should stay in view around it. In a very short window it may overlap them.

@@ -1,5 +1,7 @@
 # Reviews
 
+Of the bugs below, only number 3 is still open. README.md has the owner's answers to the three questions.
+
 ## 2027-01-08, at af02047
 
 I played the built page in Chromium, mostly with the waits shortened and each press given a set time. I found three bugs. The first two need a full store and two tabs.
