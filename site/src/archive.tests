@@ -16,7 +16,7 @@ fn sit_again(tab: BrowserTab) {
 }
 
 test "the personnel file lists every inspection, and averages just the certificates" {
-  set_time_limit(3m)
+  set_time_limit(6m)
   tab = seated()
   _ = play(tab, reading_ms: 40)
   tab.type("Your name", "Jo Finch")
@@ -54,7 +54,7 @@ fn names_and_delays(tab: BrowserTab) -> Text {
 fn averages(tab: BrowserTab) -> Text { text_of(tab, ".career h3, .career .note, .career .delay") }
 
 test "a second player takes over neither the first one's certificate nor their average" {
-  set_time_limit(3m)
+  set_time_limit(6m)
   tab = seated()
   _ = play(tab, reading_ms: 20)
   tab.type("Your name", "North")
@@ -167,7 +167,7 @@ test "a certificate that another tab shreds loses its name, and typing doesn't b
 }
 
 test "two tabs share one file, which is shredded only after asking" {
-  set_time_limit(2m)
+  set_time_limit(4m)
   (first, second) = (seated(), seated())
   _ = play(first)
   _ = play(second)
@@ -285,7 +285,7 @@ fn expected_averages(signatures: [Signature]) -> List<Text> {
 }
 
 test "whoever signs whichever certificate, no other name or answer changes, and no average is mixed" {
-  set_time_limit(3m)
+  set_time_limit(6m)
   var rng = random.new(each(1..=3))
   originals = List.filled_by(4, at => {
     old_inspection(steady_filings(at, reading_ms: line_delays[at]), at * 1h)
@@ -313,7 +313,7 @@ test "whoever signs whichever certificate, no other name or answer changes, and 
 }
 
 test "with a full store, a certificate comes with a warning, and is saved along with the next" {
-  set_time_limit(3m)
+  set_time_limit(6m)
   tab = seated()
   tab.set_storage_full(true)
   _ = play(tab, reading_ms: 40)

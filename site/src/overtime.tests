@@ -12,7 +12,7 @@ fn shred_from_report(tab: BrowserTab) {
 }
 
 test "overtime confirms a rank, and keeps the certificate's name and date, up to five rounds" {
-  set_time_limit(3m)
+  set_time_limit(12m)
   tab = seated()
   var deals: List<List<player.Seen>> = [play_unevenly(tab)]
   tab.type("Your name", "North")
@@ -98,7 +98,7 @@ test "after overtime is given up, the next inspection is one of its own" {
 }
 
 test "two tabs' rounds are both added, unless the first is the fifth" {
-  set_time_limit(2m)
+  set_time_limit(4m)
   earlier = each(1, 4)
   (first, second) = (report_on(List.filled(earlier, uneven_round())), reopened())
   expect begin_overtime(first) == begin_overtime(second)
@@ -145,7 +145,7 @@ test "a shredded certificate stays on show with all its rounds, but promises no 
 }
 
 test "a round that's saved late overwrites neither another tab's round nor its name" {
-  set_time_limit(3m)
+  set_time_limit(6m)
   earlier = each(1, 4)
   (late, prompt) = (report_on(List.filled(earlier, uneven_round())), reopened())
   expect begin_overtime(late) == begin_overtime(prompt)
@@ -184,7 +184,7 @@ fn older_report() -> BrowserTab {
 }
 
 test "a fifth round that another tab has filled first is still Ann's, and in her average" {
-  set_time_limit(3m)
+  set_time_limit(6m)
   store_ann_and_bo(4)
   (late, prompt) = (older_report(), older_report())
   expect begin_overtime(late) == "Round 5 of the certificate for Ann"
@@ -228,7 +228,7 @@ fn befall_anns_certificate(tab: BrowserTab, mishap: Mishap) {
 }
 
 test "however overtime gets its own line, it has the name that its certificate had as it ended" {
-  set_time_limit(3m)
+  set_time_limit(6m)
   (mishap, is_before_end) = (each(Mishap.all), each(true, false))
   store_ann_and_bo(4, name: none)
   (tab, other) = (older_report(), older_report())

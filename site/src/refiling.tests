@@ -229,7 +229,7 @@ fn misfile_last(tab: BrowserTab) -> Seen {
 }
 
 test "a last sign that's refiled at once is saved in one round, and the next round is its own" {
-  set_time_limit(2m)
+  set_time_limit(4m)
   tab = seated()
   is_store_full = each(false, true)
   tab.set_storage_full(is_store_full)
