@@ -4,7 +4,7 @@ You're an inspector at the Ministry of Signs. File each sign left or right by it
 
 Press **←** or **F** for the left tray, and **→** or **J** for the right, or tap the trays. Red ink goes left, and blue goes right. If you hit the wrong tray, the other one refiles the sign. **Esc** pauses, and **Space** goes on. There's a short training. An inspection is kept in your browser from its last answer. An unfinished one doesn't outlast a reload, so the browser is told to ask before you reload or leave, though a phone may not.
 
-If the browser's store is full, or it blocks the site's data, you still get your certificate. Every round or name that can't be saved brings a warning, even if an earlier one was dismissed. One shows at a time, and none during a shift. What wasn't saved is saved along with that tab's next round or name, if there's room by then and the page is still open. The warning stays until it's dismissed, that tab has saved what failed, or the file is shredded. A sound setting that can't be saved brings the same warning.
+If the browser's store is full, or it blocks the site's data, you still get your certificate. Every round or name that can't be saved brings a warning, even if an earlier one was dismissed. One shows at a time, and none during a shift. What wasn't saved is saved along with that tab's next round or name, if there's room by then and the page is still open. The warning stays until it's dismissed, that tab has saved what failed, or the file is shredded. A tab keeps its warning even if another tab has since replaced or saved the name that failed. A sound setting that can't be saved brings the same warning.
 
 A saved inspection that can't be read is left out of the personnel file, which says so, and is kept until you shred the file. The file also says if the browser won't open it.
 
@@ -48,7 +48,7 @@ The 75 signs are one **round**, which is often too short to tell a delay from ch
 - A certificate has the name that was typed on it last, in whichever tab. A name that failed to save is still saved later, if none has been typed on that certificate since.
 - A new inspection's certificate starts with the name that the newest earlier one has at that moment, or blank if there's none. The newest is the one at the top of the personnel file, which goes by date. A notice of no verdict has no name.
 - The personnel file shows the name on each certificate's line. It gives one average for each name that has two or more certificates, headed by that name as its newest certificate spells it.
-- Names that differ only in capitals, or in spaces at their ends, are the same. Blank names count together, as "Unnamed", apart from anyone who types that word.
+- Names that differ only in capitals, or in spaces at their ends, are the same. A name can't say whether its I is the capital of i or of ı. I goes with i, so "Yılmaz" and "YILMAZ" are different names. Blank names count together, as "Unnamed", apart from anyone who types that word.
 - A certificate that was saved when a browser had just one name keeps that name until it's typed on.
 - Shredding erases every name and every inspection, including any name or finished round that an open tab has yet to save. A certificate that's still open in another tab loses its name too. It can be signed and printed there, but isn't saved again.
 
@@ -69,7 +69,7 @@ A round has three shifts, each of one warm-up sign and 24 timed ones. The 72 tim
 
 ## The rules that it keeps
 
-The rules below are proved of the code that deals, judges and measures, provided that it finishes without a panic. **The page around that code is only tested:** what it draws, which presses and times it passes on, when it pauses, and what it saves and erases. REVIEWS.md lists the bugs that have been found there.
+The rules below are proved of the code that deals, judges and measures, provided that it finishes without a panic. **The page around that code is only tested:** what it draws, which presses and times it passes on, when it pauses, and what it saves and erases.
 
 Signs and answers:
 
