@@ -6,6 +6,7 @@ import { test } from "node:test"
 import { setTimeout as sleep } from "node:timers/promises"
 import { withPage } from "./support/chromium.mjs"
 import { click, focusTray, nextSign, press, tap, texts, until } from "./support/controls.mjs"
+import { earnCertificate, hurry } from "./support/inspector.mjs"
 
 // Each of these files a sign, by a press that was made at `timestamp`. They're taken in turn, so a
 // key comes after Ready, after a tray and after the scenery have been clicked.
@@ -90,6 +91,32 @@ test("a page that's hidden is paused, even if it keeps the focus", () =>
     await until(tab, () => document.querySelector(".interval h2")?.textContent === "Paused")
   }))
 
+test("only the left mouse button files a sign", () =>
+  withPage(() => {}, async tab => {
+    await startTraining(tab)
+    for (const button of ["right", "middle"]) {
+      await click(tab, "File left", undefined, button)
+      assert.deepEqual(await texts(tab, ".tally, .stamp"), ["0 / 12"])
+    }
+
+    await click(tab, "File left")
+    assert.deepEqual(await texts(tab, ".tally"), ["1 / 12"])
+  }))
+
+test("Copy result says so if the browser refuses, and Print asks the browser once", () =>
+  withPage(hurry, async tab => {
+    await earnCertificate(tab)
+    await tab.run(refuseCopying)
+    await click(tab, "Copy result")
+    await until(tab, () => document.body.textContent.includes("This browser wouldn’t copy it."))
+
+    await tab.run(countPrintouts)
+    await click(tab, "Print")
+    await until(tab, () => window.printouts > 0)
+    await sleep(200)
+    assert.equal(await tab.run(() => window.printouts), 1)
+  }))
+
 // Runs in the page, and notes each tone that has a path to the speakers.
 function listen() {
   const { connect } = AudioNode.prototype
@@ -117,6 +144,17 @@ function refuseFiles() {
   indexedDB.open = () => {
     throw new DOMException("The disk is busy.", "UnknownError")
   }
+}
+
+function refuseCopying() {
+  const refuse = () => Promise.reject(new DOMException("Write permission denied.", "NotAllowedError"))
+  Object.assign(navigator.clipboard, { write: refuse, writeText: refuse })
+  document.execCommand = () => false
+}
+
+function countPrintouts() {
+  window.printouts = 0
+  window.print = () => void window.printouts++
 }
 
 // Runs in the page, as a second stopwatch. It also cuts the waits between signs to a tenth.

@@ -279,3 +279,20 @@ test "each inspection is dealt in a new order, on one visit and on the next" {
     orders.push(order)
   }
 }
+
+test "training can be taken again from its first sign, and adds nothing to the personnel file" {
+  tab = open_tab("/")
+  for label in ["Start with training", "Mute", "Ready"] { tab.click(label) }
+  player.play_to(tab, 12)
+  wait(1s)
+  expect text_of(tab, ".remark") == "You’ll do."
+
+  tab.click("Train again")
+  expect text_of(tab, "h1, .tally") == "Training | 0 / 12"
+  tab.click("Ready")
+  _ = next_sign(tab)
+  expect tab.name_of(css(".plate")) == "MEMO in red ink, hanging left, pointing left"
+  for label in ["Pause", "Leave"] { tab.click(label) }
+  expect tab.is_visible("Start with training") and tab.count(css(".personnel")) == 0
+  expect open_tab("/").count(css(".personnel")) == 0
+}

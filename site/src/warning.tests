@@ -206,3 +206,19 @@ test "a report's button that gets the focus isn't left under the warning" {
   expect tab.is_focused("Work overtime")
   expect not tab.bounding_box(css(".actions")).overlaps(tab.bounding_box(role(:alert)))
 }
+
+test "a tab keeps its warning, though another has replaced its name or saved it" {
+  set_time_limit(3m)
+  (first, second) = (anns_report(), clerk.reopened())
+  first.set_storage_full(true)
+  first.type("Your name", "Anna")
+  second.type("Your name", "Bo")
+  for tab in [first, second] {
+    expect tab.value("Your name") == "Bo" and warnings(tab) == 1
+  }
+
+  first.set_storage_full(false)
+  earn_another(first)
+  expect warnings(first) == 0 and warnings(second) == 1
+  expect file_lines() == "Bo | Bo"
+}

@@ -32,8 +32,8 @@ function locate(tab, name) {
 }
 
 // A press's `timestamp` says when it was made, in seconds since 1970. Without one, it's made now.
-export async function click(tab, name, timestamp) {
-  const mouse = { ...(await locate(tab, name)), button: "left", clickCount: 1 }
+export async function click(tab, name, timestamp, button = "left") {
+  const mouse = { ...(await locate(tab, name)), button, clickCount: 1 }
   await tab.send("Input.dispatchMouseEvent", { type: "mousePressed", ...mouse, timestamp })
   await tab.send("Input.dispatchMouseEvent", { type: "mouseReleased", ...mouse })
 }
