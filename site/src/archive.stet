@@ -2,6 +2,7 @@
 import page
 import storage
 import ./grapevine { News }
+import ./old_name
 import ./rules/amendments { Amendment }
 import ./rules/careers { Inspection }
 import ./rules/filings { Filing }
@@ -14,7 +15,7 @@ live saved = storage.records<Inspection>("inspections", shows_notice: false)
 // it has made or heard of meanwhile. `saved` keeps its own copy of these, and ignores the disk's.
 var unsaved = Map<Text, Amendment>()
 
-live rounds = amended(@saved.all, @unsaved)
+live rounds = old_name.fill_in(amended(@saved.all, @unsaved))
 
 fn amended(
   take all: Map<Text, Inspection>,
@@ -27,28 +28,23 @@ fn amended(
   all
 }
 
-// A browser used to have one name for all its certificates. Nothing sets it now.
-live saved_name = storage.slot<Text>("name", "")
-pub live shared_name = @saved_name.value
-
 live by_id = overtime.collate(@rounds)
 
 // The newest comes first.
 pub live entries = @by_id.values().sorted_by(entry => entry.inspection.finished_at).reversed()
 
-pub live certificates = @entries.filter_map(entry => entry.certificate(@shared_name))
+pub live certificates = @entries.filter_map(entry => entry.certificate())
 pub live unreadable_count = @saved.unreadable.size
 pub live is_unavailable = @saved.is_unavailable
 
-live has_name = not @shared_name.is_empty() or @saved_name.is_unreadable
 live may_have_inspections = not @entries.is_empty() or @unreadable_count > 0 or @is_unavailable
-pub live is_empty = not @has_name and not @may_have_inspections
+pub live is_empty = not old_name.is_stored and not @may_have_inspections
 
 pub fn find(id: Str) -> Entry? { @by_id.get(id) }
 
 pub fn obstacle_to_overtime(id: Str) -> Obstacle? { overtime.obstacle(find(id)) }
 
-pub fn name_on(id: Str) -> Text? { @rounds.get(id)?.bearer(@shared_name) }
+pub fn name_on(id: Str) -> Text? { @rounds.get(id)?.bearer() }
 
 // Returns false if the certificate has been shredded.
 pub fn rename(id: Str, to: Str) -> Bool { save(id, Amendment { name: to }) }
@@ -139,9 +135,5 @@ pub fn shred() {
   grapevine.tell(:shredded(ids))
   erase(ids)
   follow_save()
-
-  // A shared name that couldn't be read may have been copied to "name.unread".
-  for key in Storage.keys(:local) {
-    if key == "name" or key.starts_with("name.") { _ = Storage.set(:local, key, none) }
-  }
+  old_name.erase()
 }

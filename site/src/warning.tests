@@ -213,9 +213,7 @@ test "a tab keeps its warning, though another has replaced its name or saved it"
   first.set_storage_full(true)
   first.type("Your name", "Anna")
   second.type("Your name", "Bo")
-  for tab in [first, second] {
-    expect tab.value("Your name") == "Bo" and warnings(tab) == 1
-  }
+  for tab in [first, second] { expect tab.value("Your name") == "Bo" and warnings(tab) == 1 }
 
   first.set_storage_full(false)
   earn_another(first)

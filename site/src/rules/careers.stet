@@ -21,7 +21,7 @@ pub Inspection is Json
 pub data Posting { certificate: Text, serial: Int }
 pub Posting is Json
 
-pub fn Inspection.bearer(self, shared_name: Str) -> Text { @name else shared_name }
+pub fn Inspection.bearer(self) -> Text { @name else "" }
 
 pub fn Inspection.sign(edit self, name: Str) {
   // Naming a certificate changes neither its answers nor its date.

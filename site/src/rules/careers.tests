@@ -16,8 +16,8 @@ fn inspection_with(reading_ms: Int) -> Inspection {
 }
 
 fn signed(name: Str, reading_ms: Int) -> Certificate {
-  entry = Entry { id: "", inspection: inspection_with(reading_ms) }
-  entry.certificate(name) else panic("a steady inspector gets a verdict")
+  entry = Entry { id: "", inspection: Inspection { ..inspection_with(reading_ms), name } }
+  entry.certificate() else panic("a steady inspector gets a verdict")
 }
 
 test "each name has its own average, and someone who's called Unnamed isn't a blank" {
@@ -39,8 +39,9 @@ test "no name is saved with a notice of no verdict" {
   expect notice.name is none
 }
 
-test "a first certificate starts blank, even in a browser that has an old name" {
+// With no name at all, it would go by a browser's old one.
+test "a first certificate starts with a blank name of its own" {
   var first = inspection_with(20)
   first.inherit_name(none, [])
-  expect first.bearer("North") == ""
+  expect first.name == some("")
 }

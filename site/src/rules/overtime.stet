@@ -51,8 +51,8 @@ pub fn Entry.outcome(self) -> Outcome {
   :verdict(@verdict() else return verdicts.assess(@inspection.filings))
 }
 
-pub fn Entry.certificate(self, shared_name: Str) -> Certificate? {
-  Certificate { name: @inspection.bearer(shared_name), verdict: try @verdict() }
+pub fn Entry.certificate(self) -> Certificate? {
+  Certificate { name: @inspection.bearer(), verdict: try @verdict() }
 }
 
 // Why a certificate can't take another round.

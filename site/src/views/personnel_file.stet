@@ -24,7 +24,7 @@ Line is fields.Fields
 
 fn line_for(entry: Entry) -> Line {
   (id, date) = (entry.id, locale.date_time(entry.inspection.finished_at))
-  certificate = entry.certificate(archive.shared_name) else return Line { id, date }
+  certificate = entry.certificate() else return Line { id, date }
   verdict = certificate.verdict
   Line {
     id,
