@@ -129,6 +129,6 @@ Nobody has listened to the sounds, or tried a screen reader.
 
 ## The code
 
-In site/src, rules/ has the plain functions and their claims, and views/ has what's drawn. office.stet holds the session and its clock, and archive.stet holds what's saved. Tabs tell each other of names, refilings and shredding through grapevine.stet, which works with a full store. rules/overtime.stet puts the saved rounds together into certificates.
+In site/src, rules/ has the plain functions and their claims, and views/ has what's drawn. office.stet holds the session and its clock, archive.stet lists the personnel file, and cabinet.stet holds what's saved. Tabs tell each other of names, refilings and shredding through grapevine.stet, which works with a full store. rules/overtime.stet puts the saved rounds together into certificates.
 
 It uses Stet's look, icons, data_table, dialog, toasts and shortcuts. From shortcuts it leaves the palette, the help sheet and the key caps, since the keys are painted on the trays. The warning that a save failed isn't a toast, since the page can only take back a toast that has a second button. The card between shifts isn't a dialog, because the rule and the trays should stay in view around it. In a very short window it may overlap them.

@@ -1,9 +1,11 @@
 import widgets/dialog
 import widgets/toasts
-import ./archive
+import ./cabinet
 import ./keys
 import ./office
+import ./old_name
 import ./rules/deck
+import ./shredder
 import ./views/desk { Desk }
 import ./views/lobby { Lobby }
 import ./views/report { Report }
@@ -13,7 +15,9 @@ import ./warning { Warning }
 claim before deck.deal(seed) { Random.below(4_294_967_296) returned seed }
 
 // The file is never shredded without a yes.
-claim before archive.shred() { dialog.confirm returned true }
+claim before shredder.shred() { dialog.confirm returned true }
+claim before cabinet.erase_all() { dialog.confirm returned true }
+claim before old_name.erase() { dialog.confirm returned true }
 
 // The tabindex keeps the focus inside the page. A key that's pressed while nothing has the focus
 // comes as a copy, which has lost the time of the press.

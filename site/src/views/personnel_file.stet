@@ -4,10 +4,12 @@ import locale
 import extra/data_table { column }
 import widgets/dialog
 import ../archive
+import ../cabinet
 import ../office
 import ../rules/careers { Career }
 import ../rules/findings { shown_name, signed_ms }
 import ../rules/overtime { Entry }
+import ../shredder
 import ./certificate { Delays }
 
 data Line {
@@ -79,11 +81,11 @@ pub view PersonnelFile(entries: List<Entry>) {
       </data_table.Table>
     }
     if @table.page_count > 1 { <data_table.Footer table={@table}/> }
-    if archive.unreadable_count > 0 {
-      unread = archive.unreadable_count.with_noun("saved inspection", "saved inspections")
+    if cabinet.unreadable_count > 0 {
+      unread = cabinet.unreadable_count.with_noun("saved inspection", "saved inspections")
       <p class="note">"This leaves out {unread} that the Ministry can’t read."</p>
     }
-    if archive.is_unavailable {
+    if cabinet.is_unavailable {
       <p class="note">
         "This browser won’t open its saved inspections, so some may be neither listed nor shredded."
       </p>
@@ -108,6 +110,6 @@ fn ask_to_shred() {
     accept: "Shred it",
     is_destructive: true,
   ) {
-    archive.shred()
+    shredder.shred()
   }
 }
