@@ -39,8 +39,7 @@ test "the whole desk is in view, and the sign hangs on the side that it should" 
 
 test "every tray's label fits, and the trays stay apart and in view" {
   set_time_limit(2m)
-  tab = open_tab("/")
-  for label in ["Start with training", "Mute", "Ready"] { tab.click(label) }
+  tab = player.in_training()
 
   // Each of these signs brings a new rule.
   for count in 1..=7 {

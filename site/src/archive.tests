@@ -2,7 +2,7 @@ import json
 import random
 import test_tabs { BrowserTab, css, open_tab, role, wait }
 import ./clerk { open_line, shred_file }
-import ./player { play, play_to, seated, text_of }
+import ./player { earn_another, file_signs, in_training, misfile_last, play, seated, text_of }
 import ./rules/filings { Filing }
 import ./rules/inspectors { spread_out, steady_filings, timed_filings, void_round, with_one_at }
 import ./rules/rota { Transition }
@@ -10,20 +10,13 @@ import ./rules/signs { Side, Trial }
 
 with test_tabs
 
-fn sit_again(tab: BrowserTab) {
-  tab.click("Inspect again")
-  tab.click("Ready")
-}
-
 test "the personnel file lists every inspection, and averages just the certificates" {
   set_time_limit(6m)
   tab = seated()
   _ = play(tab, reading_ms: 40)
   tab.type("Your name", "Jo Finch")
-  sit_again(tab)
-  _ = play(tab, mistakes: 19)
-  sit_again(tab)
-  _ = play(tab, reading_ms: 150)
+  earn_another(tab, mistakes: 19)
+  earn_another(tab, reading_ms: 150)
 
   tab.reload()
   expect text_of(tab, ".personnel tbody button")
@@ -58,8 +51,7 @@ test "a second player takes over neither the first one's certificate nor their a
   tab = seated()
   _ = play(tab, reading_ms: 20)
   tab.type("Your name", "North")
-  sit_again(tab)
-  _ = play(tab, reading_ms: 200)
+  earn_another(tab, reading_ms: 200)
   expect tab.value("Your name") == "North"
   tab.type("Your name", "South")
 
@@ -72,8 +64,7 @@ test "a second player takes over neither the first one's certificate nor their a
   tab.click("Begin inspection")
   tab.click("Ready")
   _ = play(tab, mistakes: 19)
-  sit_again(tab)
-  _ = play(tab, reading_ms: 60)
+  earn_another(tab, reading_ms: 60)
   expect tab.value("Your name") == "South"
   tab.type("Your name", " north ")
   tab.click("Back to the lobby")
@@ -187,7 +178,7 @@ test "two tabs share one file, which is shredded only after asking" {
 test "an inspection is kept from its last answer, without waiting for the stamp" {
   set_time_limit(2m)
   tab = seated()
-  play_to(tab, 75, is_last_right: false)
+  _ = misfile_last(tab)
   wait(1s)
   tab.reload()
   expect tab.count(css(".personnel tbody tr")) == 1
@@ -197,7 +188,7 @@ test "wherever a reload comes, the answers have been kept or else the browser as
   set_time_limit(3m)
   (count, delay) = (each(0, 1, 25, 74, 75), each(100ms, 5s))
   tab = seated()
-  play_to(tab, count)
+  file_signs(tab, 1, count)
   wait(delay)
   tab.reload()
   expect tab.count(css(".personnel tbody tr")) == if count == 75 { 1 } else { 0 }
@@ -206,11 +197,8 @@ test "wherever a reload comes, the answers have been kept or else the browser as
 
 test "a reload asks nothing in training, or once the answers have been given up" {
   is_training = each(true, false)
-  tab = open_tab("/")
-  tab.click(if is_training { "Start with training" } else { "Begin inspection" })
-  tab.click("Mute")
-  tab.click("Ready")
-  play_to(tab, if is_training { each(2, 12) } else { 2 })
+  tab = if is_training { in_training() } else { seated() }
+  file_signs(tab, 1, if is_training { each(2, 12) } else { 2 })
   if not is_training {
     tab.press("escape")
     tab.click("Leave")
@@ -323,8 +311,7 @@ test "with a full store, a certificate comes with a warning, and is saved along 
   expect other.count(css(".personnel")) == 0
 
   tab.set_storage_full(false)
-  sit_again(tab)
-  _ = play(tab, reading_ms: 150)
+  earn_another(tab, reading_ms: 150)
   expect tab.count(role(:alert)) == 0
   other.reload()
   expect text_of(other, ".personnel tbody button") == "Incurable Reader | Occasional Glancer"

@@ -1,5 +1,5 @@
 import test_tabs { BrowserTab, css, open_tab, wait }
-import ./player { Seen, next_sign, seated, text_of }
+import ./player { Seen, end_break, file_signs, in_training, next_sign, seated, text_of }
 
 with test_tabs
 
@@ -136,6 +136,23 @@ test "the trays follow the rule, and a shift ends in a break that counts the rig
   wait(1m)
   expect tab.is_visible("You filed 23 of that shift’s 25 signs correctly.")
   expect tab.is_visible("Shift 2 of 3") and tab.is_focused("Ready")
+}
+
+test "the supervisor remarks on a long run of right answers, and before each shift" {
+  set_time_limit(2m)
+  tab = seated()
+  for (first, last, remark) in [
+    (1, 20, "Twenty. Hm."),
+    (21, 25, "That was your tea break. I trust you didn’t read the cup."),
+    (26, 40, "Forty. People will talk."),
+    (41, 50, "One more shift, and I shall warm up the rubber stamp."),
+    (51, 60, "Sixty. Can you read at all?"),
+  ] {
+    if first is 26 | 51 { end_break(tab) }
+    file_signs(tab, first, last)
+    if last is 25 | 50 { wait(1s) }
+    expect text_of(tab, ".remark") == remark
+  }
 }
 
 test "leaving asks first, and the next inspection starts afresh" {
@@ -281,9 +298,8 @@ test "each inspection is dealt in a new order, on one visit and on the next" {
 }
 
 test "training can be taken again from its first sign, and adds nothing to the personnel file" {
-  tab = open_tab("/")
-  for label in ["Start with training", "Mute", "Ready"] { tab.click(label) }
-  player.play_to(tab, 12)
+  tab = in_training()
+  file_signs(tab, 1, 12)
   wait(1s)
   expect text_of(tab, ".remark") == "You’ll do."
 

@@ -1,15 +1,11 @@
 import json
 import test_tabs { BrowserTab, css, open_tab, wait }
-import ./clerk { file_lines, open_line, reopened, report_on, store_rounds }
-import ./player { begin_overtime, play, play_to, play_unevenly, seated, text_of }
+import ./clerk { file_lines, open_line, reopened, report_on, shred_file, store_rounds }
+import ./player { begin_overtime, earn_another, file_signs, play, play_unevenly, seated, text_of }
 import ./rules/careers { Inspection, Posting }
 import ./rules/inspectors { steady_filings, uneven_round }
 
 with test_tabs
-
-fn shred_from_report(tab: BrowserTab) {
-  for label in ["Back to the lobby", "Shred my file", "Shred it"] { tab.click(label) }
-}
 
 test "overtime confirms a rank, and keeps the certificate's name and date, up to five rounds" {
   set_time_limit(12m)
@@ -70,14 +66,14 @@ test "a reload before overtime's last answer asks first, and loses only that rou
   tab = report_on([uneven_round()])
   before = tab.screen()
   _ = begin_overtime(tab)
-  play_to(tab, 74)
+  file_signs(tab, 1, 74)
   tab.reload()
   expect tab.browser_messages() == ["Leave site?"]
   tab.click("Occasional Glancer (provisional)")
   expect tab.screen() == before
 
   _ = begin_overtime(tab)
-  play_to(tab, 75)
+  file_signs(tab, 1, 75)
   wait(100ms)
   expect text_of(tab, ".stamp") == "Filed"
   tab.reload()
@@ -88,7 +84,7 @@ test "after overtime is given up, the next inspection is one of its own" {
   set_time_limit(2m)
   tab = report_on([uneven_round()])
   _ = begin_overtime(tab)
-  play_to(tab, 2)
+  file_signs(tab, 1, 2)
   tab.press("escape")
   for label in ["Leave", "Shred and leave", "Begin inspection"] { tab.click(label) }
   expect text_of(tab, ".assignment") == ""
@@ -124,21 +120,22 @@ test "two tabs' rounds are both added, unless the first is the fifth" {
 
 test "overtime on a certificate that's shredded meanwhile is a new inspection, with no name" {
   set_time_limit(2m)
-  (first, second) = (report_on([uneven_round(), uneven_round()]), reopened())
-  _ = begin_overtime(second)
-  shred_from_report(first)
-  _ = play(second)
-  expect text_of(second, ".turned-away, .score b")
+  tab = report_on([uneven_round(), uneven_round()])
+  _ = begin_overtime(tab)
+  shred_file(open_tab("/"))
+  _ = play(tab)
+  expect text_of(tab, ".turned-away, .score b")
     == "The certificate that you were working on has been shredded, so this round is a new inspection. | 75 of 75"
-  expect second.value("Your name") == "" and file_lines() == "Unnamed"
+  expect tab.value("Your name") == "" and file_lines() == "Unnamed"
 }
 
 test "a shredded certificate stays on show with all its rounds, but promises no more" {
+  set_time_limit(2m)
   (reader, worker) = (report_on([uneven_round()]), reopened())
   worker.click("Work overtime")
   clerk.store_rounds(reader, "north", [uneven_round(), uneven_round()])
   expect text_of(worker, ".assignment") == "Round 3 of the certificate for North"
-  shred_from_report(reopened())
+  shred_file(open_tab("/"))
   expect text_of(reader, ".score b") == "150 of 150" and not reader.is_visible("Work overtime")
   expect text_of(worker, ".assignment")
     == "That certificate has been shredded, so this will be a new inspection."
@@ -157,9 +154,7 @@ test "a round that's saved late overwrites neither another tab's round nor its n
   expect file_lines() == "{earlier + 1} of {earlier + 1} rounds count | South"
 
   // What couldn't be saved goes along with the next inspection.
-  late.click("Inspect again")
-  late.click("Ready")
-  _ = play(late, mistakes: 19)
+  earn_another(late, mistakes: 19)
   expect file_lines()
     == if earlier == 1 {
       "– | 3 of 3 rounds count | South"

@@ -1,38 +1,12 @@
 import test_tabs { BrowserTab, css, open_tab, wait }
-import ./clerk { file_lines, reopened, report_on }
-import ./player { Seen, begin_overtime, next_sign, seated, text_of }
+import ./clerk { file_lines, reopened, report_on, shred_file }
+import ./player {
+  begin_overtime, end_break, file_signs, in_training, misfile, misfile_last, next_sign, refile,
+  seated, text_of,
+}
 import ./rules/inspectors { uneven_round }
 
 with test_tabs
-
-// Files these signs correctly, after any tea break. A misleading one takes 540 ms, and others 500.
-fn file_signs(tab: BrowserTab, first: Int, last: Int) {
-  for number in first..=last {
-    if number is 26 | 51 { end_break(tab) }
-    seen = next_sign(tab)
-    wait(if seen.wording() == "misleading" { 540ms } else { 500ms })
-    tab.press(seen.answer)
-  }
-}
-
-fn end_break(tab: BrowserTab) {
-  wait(2s)
-  tab.press("space")
-}
-
-fn misfile(tab: BrowserTab) -> Seen {
-  seen = next_sign(tab)
-  wait(400ms)
-  tab.press(seen.wrong_answer())
-  expect text_of(tab, ".stamp") == "Misfiled"
-  seen
-}
-
-fn refile(tab: BrowserTab, seen: Seen) {
-  wait(300ms)
-  tab.press(seen.answer)
-  expect text_of(tab, ".stamp") == "Refiled"
-}
 
 fn expect_stamp_for(tab: BrowserTab, time: Duration) {
   wait(time - 1ms)
@@ -54,8 +28,7 @@ fn choose(tab: BrowserTab, side: Str, way: Str) {
 test "in training, the other tray refiles a sign, by key, click or tap" {
   set_time_limit(2m)
   way = each("key", "click", "tap")
-  tab = open_tab("/")
-  for label in ["Start with training", "Mute", "Ready"] { tab.click(label) }
+  tab = in_training()
   expect next_sign(tab).word == "MEMO"
   choose(tab, "right", way)
   wait(1s)
@@ -87,6 +60,7 @@ test "a refiled sign is filed correctly everywhere, and is saved with its time" 
   file_signs(tab, 11, 25)
   wait(1s)
   expect tab.is_visible("You filed 25 of that shift’s 25 signs correctly.")
+  end_break(tab)
   file_signs(tab, 26, 75)
   wait(1s)
 
@@ -222,12 +196,6 @@ test "overtime's last sign is saved when it's misfiled, and amended when it's re
   expect score(reopened()) == expected
 }
 
-// Returns while the last sign's "Misfiled" stamp is up.
-fn misfile_last(tab: BrowserTab) -> Seen {
-  file_signs(tab, 1, 74)
-  misfile(tab)
-}
-
 test "a last sign that's refiled at once is saved in one round, and the next round is its own" {
   set_time_limit(4m)
   tab = seated()
@@ -284,7 +252,7 @@ test "refiling a last sign shows on the report, but doesn't bring back a round t
   for label in [button, "Mute", "Ready"] { tab.click(label) }
   seen = misfile_last(tab)
   wait(100ms)
-  for label in ["Shred my file", "Shred it"] { other.click(label) }
+  shred_file(other)
   refile(tab, seen)
   wait(1s)
   expect score(tab) == "{total} of {total} filed correctly, 1 of them refiled"

@@ -3,7 +3,9 @@ import json
 import random
 import test_tabs { BrowserTab, css, open_tab, role, wait }
 import ./clerk { anns_report, file_lines, open_line, reopened, shred_file, store_rounds }
-import ./player { begin_overtime, earn_another, play, play_to, seated, text_of }
+import ./player {
+  begin_another, begin_overtime, earn_another, misfile_last, play, refile, seated, text_of,
+}
 import ./rules/careers { Inspection }
 import ./rules/inspectors { steady_filings }
 
@@ -39,18 +41,6 @@ test "shredding erases the overtime and the certificates that another tab failed
   expect file_lines() == "Unnamed"
 }
 
-// Returns once the round has been saved, while its last sign can still be refiled.
-fn misfile_last(tab: BrowserTab) {
-  for label in ["Inspect again", "Ready"] { tab.click(label) }
-  play_to(tab, 75, is_last_right: false)
-  wait(100ms)
-}
-
-fn refile(tab: BrowserTab) {
-  for side in ["left", "right"] { tab.press(side) }
-  wait(1s)
-}
-
 // Everything that a tab saves.
 type Work = name | certificate | overtime | refiling
 
@@ -64,9 +54,12 @@ fn fail_to_save(tab: BrowserTab, work: Work) {
       _ = play(tab)
     }
     :refiling => {
-      misfile_last(tab)
+      begin_another(tab)
+      seen = misfile_last(tab)
+      wait(100ms)
       tab.set_storage_full(true)
-      refile(tab)
+      refile(tab, seen)
+      wait(1s)
     }
   }
 
@@ -185,12 +178,15 @@ test "a refiling and another tab's name both last, whichever is made first or sa
   set_time_limit(4m)
   (is_name_made_first, is_name_saved_first) = (each(true, false), each(true, false))
   refiler = anns_report()
-  misfile_last(refiler)
+  begin_another(refiler)
+  seen = misfile_last(refiler)
+  wait(100ms)
   signer = reopened()
   signer.set_storage_full(true)
-  if not is_name_made_first { refile(refiler) }
-  signer.type("Your name", "Bo")
-  if is_name_made_first { refile(refiler) }
+  if is_name_made_first { signer.type("Your name", "Bo") }
+  refile(refiler, seen)
+  wait(1s)
+  if not is_name_made_first { signer.type("Your name", "Bo") }
   for tab in if is_name_saved_first { [signer, refiler] } else { [refiler, signer] } {
     expect tab.count(role(:alert)) == 1
     tab.click("Back to the lobby")

@@ -3,7 +3,7 @@ import random
 import sim
 import test_tabs { BoundingBox, BrowserTab, css, role, wait }
 import ./clerk { anns_report, file_lines, open_line }
-import ./player { begin_overtime, earn_another, next_sign, play_to }
+import ./player { begin_overtime, earn_another, file_signs, next_sign }
 
 with test_tabs
 
@@ -46,16 +46,14 @@ test "with a warning waiting, every shift's desk is just where it is with room i
     expect box.y >= 0.0 and box.y + box.height <= F64(height)
   }
 
-  for number in 1..=51 {
-    if number is 26 | 51 {
-      wait(1s)
-      expect warnings(tab) == 1
-      tab.tap("Ready")
-    }
-
-    seen = next_sign(tab)
-    if number is 1 | 26 | 51 { expect desk_parts(tab) == expected and warnings(tab) == 0 }
-    tab.press(seen.answer)
+  for first in [1, 26, 51] {
+    _ = next_sign(tab)
+    expect desk_parts(tab) == expected and warnings(tab) == 0
+    if first == 51 { break }
+    file_signs(tab, first, first + 24)
+    wait(1s)
+    expect warnings(tab) == 1
+    tab.tap("Ready")
   }
 }
 
@@ -75,7 +73,7 @@ fn go_to(tab: BrowserTab, scene: Scene) {
   if scene is :first_card | :overtime_card { return }
   tab.press("space")
   if scene is :tea_break | :graduation {
-    play_to(tab, if scene == :tea_break { 25 } else { 12 })
+    file_signs(tab, 1, if scene == :tea_break { 25 } else { 12 })
   }
 
   if scene == :pause { tab.press("escape") }
@@ -130,7 +128,7 @@ test "each round and name that can't be saved brings the warning, though the las
   tab.type("Your name", "Bo")
   dismiss_the_one_warning(tab)
   _ = begin_overtime(tab)
-  play_to(tab, 75)
+  file_signs(tab, 1, 75)
   wait(100ms)
   expect tab.is_visible("Filed") and warnings(tab) == 0
   wait(1s)

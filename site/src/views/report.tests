@@ -1,6 +1,6 @@
 import test_tabs { css, open_tab, wait }
 import ../clerk { report_on, store_rounds }
-import ../player { next_sign, play, seated, text_of }
+import ../player { Move, answer_signs, end_break, play, seated, text_of }
 import ../rules/filings { Filing }
 import ../rules/inspectors {
   timed_filings, uneven_round, void_round, with_mistakes, with_one_at, with_refiling,
@@ -52,25 +52,16 @@ test "too many mistakes leave no verdict, and no figures" {
 test "the ledger says why each answer was set aside" {
   set_time_limit(2m)
   tab = seated()
-  var seen = List<player.Seen>()
-  for at in 0..75 {
-    if at == 10 { tab.press("escape") }
-    if at is 10 | 25 | 50 {
-      wait(2s)
-      tab.press("space")
-    }
+  var seen = answer_signs(tab, 1, 10, (number, _, _) => match number {
+    2 => Move { ms: 100 }
+    3 | 4 => Move { ms: 5000 }
+    5..=7 => Move { ms: 500, is_right: false }
+    else => Move { ms: 500 }
+  })
 
-    sign = next_sign(tab)
-    wait(match at {
-      1 => 100ms
-      2 | 3 => 5s
-      else => 500ms
-    })
-
-    tab.press(if at is 4..=6 { sign.wrong_answer() } else { sign.answer })
-    seen.push(sign)
-  }
-
+  tab.press("escape")
+  end_break(tab)
+  seen.append(answer_signs(tab, 11, 75, (_, _, _) => Move { ms: 500 }))
   wait(2s)
   expect text_of(tab, ".ledger dt")
     == "Valid | Wrong tray | Warm-up | Too hasty | Too slow | Lapses"
