@@ -21,7 +21,7 @@ const ways = [
 ]
 
 test("an answer is timed from its sign's frame to its press, however late the page hears of it", () =>
-  withPage(keepTime, async tab => {
+  withPage([hurry, keepTime], async tab => {
     await click(tab, "Begin inspection")
     for (let at = 0; at < 75; at++) {
       if (at % 25 === 0) await click(tab, "Ready")
@@ -36,7 +36,7 @@ test("an answer is timed from its sign's frame to its press, however late the pa
   }))
 
 test("a file that the browser won't open isn't passed off as empty, or as shredded", () =>
-  withPage(refuseFiles, async tab => {
+  withPage([refuseFiles], async tab => {
     const isOwnedUp = () => document.querySelector(".personnel")?.textContent.includes("won’t open")
     await until(tab, isOwnedUp)
     await click(tab, "Shred my file")
@@ -46,14 +46,14 @@ test("a file that the browser won't open isn't passed off as empty, or as shredd
   }))
 
 test("an answer counts even if the browser refuses to make a sound", () =>
-  withPage(refuseSound, async tab => {
+  withPage([refuseSound], async tab => {
     await startTraining(tab)
     await press(tab, "f")
     assert.deepEqual(await texts(tab, ".tally, #notices [role=alert]"), ["1 / 12"])
   }))
 
 test("a right answer thumps, a wrong one buzzes, and a muted one is silent", () =>
-  withPage(listen, async tab => {
+  withPage([listen], async tab => {
     // The first three signs go left, right and left.
     await startTraining(tab)
     await press(tab, "f")
@@ -67,7 +67,7 @@ test("a right answer thumps, a wrong one buzzes, and a muted one is silent", () 
   }))
 
 test("a refiled sign thumps, and a press that was made before the mistake refiles nothing", () =>
-  withPage(listen, async tab => {
+  withPage([listen], async tab => {
     await startTraining(tab)
     const before = Date.now() / 1000 + 0.01
     await sleep(60)
@@ -81,7 +81,7 @@ test("a refiled sign thumps, and a press that was made before the mistake refile
   }))
 
 test("a page that's hidden is paused, even if it keeps the focus", () =>
-  withPage(() => {}, async tab => {
+  withPage([], async tab => {
     await startTraining(tab)
     await tab.run(() => {
       Object.defineProperties(document, { hidden: { value: true }, visibilityState: { value: "hidden" } })
@@ -92,7 +92,7 @@ test("a page that's hidden is paused, even if it keeps the focus", () =>
   }))
 
 test("only the left mouse button files a sign", () =>
-  withPage(() => {}, async tab => {
+  withPage([], async tab => {
     await startTraining(tab)
     for (const button of ["right", "middle"]) {
       await click(tab, "File left", undefined, button)
@@ -104,7 +104,7 @@ test("only the left mouse button files a sign", () =>
   }))
 
 test("Copy result says so if the browser refuses, and Print asks the browser once", () =>
-  withPage(hurry, async tab => {
+  withPage([hurry], async tab => {
     await earnCertificate(tab)
     await tab.run(refuseCopying)
     await click(tab, "Copy result")
@@ -157,10 +157,8 @@ function countPrintouts() {
   window.print = () => void window.printouts++
 }
 
-// Runs in the page, as a second stopwatch. It also cuts the waits between signs to a tenth.
+// Runs in the page, as a second stopwatch.
 function keepTime() {
-  const { setTimeout } = window
-  window.setTimeout = (call, ms) => setTimeout(call, ms / 10)
   window.times = []
 
   // An element's first size is reported in the frame that first draws it.

@@ -8,7 +8,7 @@ import { click, until } from "./support/controls.mjs"
 import { earnCertificate, hurry, isStored, sign } from "./support/inspector.mjs"
 
 test("all of any name shows on the certificate, on every screen and on paper", () =>
-  withPage(hurry, async tab => {
+  withPage([hurry], async tab => {
     await earnCertificate(tab)
     const names = ["Ministry Night Shift, West Wing", "W".repeat(32), "省".repeat(32), "WWWWWWWWW ".repeat(3), "Jo"]
     for (const name of names) {
@@ -22,7 +22,7 @@ test("all of any name shows on the certificate, on every screen and on paper", (
   }))
 
 test("a name that's typed quickly outlasts a reload, and shredding leaves it nowhere in the browser", () =>
-  withPage(hurry, async tab => {
+  withPage([hurry], async tab => {
     await earnCertificate(tab)
     await sign(tab, "N")
     for (const text of "orth Wing") await tab.send("Input.insertText", { text })

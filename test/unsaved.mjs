@@ -7,7 +7,7 @@ import { click, texts, until } from "./support/controls.mjs"
 import { earnCertificate, hurry, isStored, sign } from "./support/inspector.mjs"
 
 test("a browser that blocks the site's data warns of each round and name, one warning at a time", () =>
-  withPage(`() => { (${hurry})(); (${blockData})() }`, async tab => {
+  withPage([hurry, blockData], async tab => {
     const dismissWarning = async () => {
       await until(tab, () => document.querySelector("[role=alert]") !== null)
       assert.deepEqual(await texts(tab, "[role=alert] span"), ["Your changes couldn't be saved on this device. "])
@@ -25,7 +25,7 @@ test("a browser that blocks the site's data warns of each round and name, one wa
   }))
 
 test("a tab that's frozen while the file is shredded leaves its unsaved name in no store", () =>
-  withPage(hurry, async (tab, openTab) => {
+  withPage([hurry], async (tab, openTab) => {
     await earnCertificate(tab)
     await sign(tab, "Ann")
     await until(tab, isStored, "Ann", true)

@@ -5,6 +5,7 @@ import ./rules/inspectors {
   steady_filings, timed_filings, uneven_round, with_mistakes, with_one_at,
 }
 import ./rules/samples { groups }
+import ./ruler { is_in_window }
 
 with test_tabs
 
@@ -32,8 +33,7 @@ test "the whole desk is in view, and the sign hangs on the side that it should" 
   expect sign.x >= 0.0 and sign.x + sign.width < F64(width) / 2.0
   expect sign.y + sign.height < tray.y and tray.y + tray.height <= F64(height)
   for box in tab.bounding_boxes(css(".desk button, .rule, .plate")) {
-    expect box.x >= 0.0 and box.x + box.width <= F64(width)
-    expect box.y >= 0.0 and box.y + box.height <= F64(height)
+    expect is_in_window(box, width, height)
   }
 }
 
@@ -101,9 +101,7 @@ test "the card before the first sign mentions refiling, and all of it is in view
   expect tab.has_text(css(".interval"), "The other tray refiles a mistake.")
   for (width, height) in [(320, 480), (320, 561), (385, 465), (568, 270), (800, 300)] {
     tab.resize(width, height)
-    box = tab.bounding_box(css(".interval"))
-    expect box.x >= 0.0 and box.x + box.width <= F64(width)
-    expect box.y >= 0.0 and box.y + box.height <= F64(height)
+    expect is_in_window(tab.bounding_box(css(".interval")), width, height)
     expect not tab.overflows_horizontally(css(".interval"))
   }
 }
@@ -118,8 +116,7 @@ test "overtime's card is in view with any name, and the progress strip is no stu
     expect tab.bounding_box(css(".punches")).width >= if width == 320 { 280.0 } else { 150.0 }
     expect not tab.overflows_horizontally(css(".desk header, .assignment"))
     for box in tab.bounding_boxes(css(".desk button, .assignment")) {
-      expect box.x >= 0.0 and box.x + box.width <= F64(width)
-      expect box.y >= 0.0 and box.y + box.height <= F64(height)
+      expect is_in_window(box, width, height)
     }
   }
 }

@@ -4,6 +4,7 @@ import sim
 import test_tabs { BoundingBox, BrowserTab, css, role, wait }
 import ./clerk { anns_report, file_lines, open_line }
 import ./player { begin_overtime, earn_another, file_signs, next_sign }
+import ./ruler { is_in_window }
 
 with test_tabs
 
@@ -41,10 +42,7 @@ test "with a warning waiting, every shift's desk is just where it is with room i
   expected = desk_parts(roomy)
   roomy.close()
   expect expected.size == 8
-  for box in expected {
-    expect box.x >= 0.0 and box.x + box.width <= F64(width)
-    expect box.y >= 0.0 and box.y + box.height <= F64(height)
-  }
+  for box in expected { expect is_in_window(box, width, height) }
 
   for first in [1, 26, 51] {
     _ = next_sign(tab)
@@ -102,8 +100,7 @@ test "in any window, a warning moves nothing on the desk, and covers none of a c
       if scene == :shift { continue }
 
       warning = tab.bounding_box(role(:alert))
-      expect warning.x >= 0.0 and warning.x + warning.width <= F64(width)
-      expect warning.y >= 0.0 and warning.y + warning.height <= F64(height)
+      expect is_in_window(warning, width, height)
       buttons = tab.bounding_boxes(css(".interval button, .desk header button"))
       expect buttons.size == 4 and not buttons.any(button => button.overlaps(warning))
     }

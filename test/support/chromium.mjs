@@ -9,8 +9,8 @@ import { extname, join } from "node:path"
 const contentTypes = { ".html": "text/html", ".js": "text/javascript", ".css": "text/css", ".svg": "image/svg+xml" }
 
 // Opens the page in a new browser, and passes `use` its tab and a function that opens another.
-// `prepare` runs in the page, before any of the page's own code.
-export async function withPage(prepare, use) {
+// The functions in `preparations` run in the page, before any of the page's own code.
+export async function withPage(preparations, use) {
   const server = serve(process.env.SITE)
   await once(server, "listening")
   const browser = launch()
@@ -19,7 +19,10 @@ export async function withPage(prepare, use) {
     const { sessionId } = await browser.send("Target.attachToTarget", { targetId, flatten: true })
     const send = (method, params) => browser.send(method, params, sessionId)
     await send("Page.enable")
-    await send("Page.addScriptToEvaluateOnNewDocument", { source: `(${prepare})()` })
+    for (const prepare of preparations) {
+      await send("Page.addScriptToEvaluateOnNewDocument", { source: `(${prepare})()` })
+    }
+
     await send("Page.navigate", { url: `http://127.0.0.1:${server.address().port}/` })
     return { send, run: (code, ...values) => run(send, code, values) }
   }
