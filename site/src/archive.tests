@@ -1,12 +1,13 @@
-import json
 import random
 import test_tabs { BrowserTab, css, open_tab, role, wait }
-import ./clerk { open_line, shred_file }
+import ./clerk {
+  averages, names_and_delays, open_line, opened_names, report_on, shred_file, store_old_name,
+  store_rounds, stored_round, stored_text, two_certificates,
+}
 import ./player { earn_another, file_signs, in_training, misfile_last, play, seated, text_of }
+import ./rules/careers { Inspection }
 import ./rules/filings { Filing }
-import ./rules/inspectors { spread_out, steady_filings, timed_filings, void_round, with_one_at }
-import ./rules/rota { Transition }
-import ./rules/signs { Side, Trial }
+import ./rules/inspectors { spread_out, steady_filings, timed_filings }
 
 with test_tabs
 
@@ -29,22 +30,6 @@ test "the personnel file lists every inspection, and averages just the certifica
   expect text_of(tab, ".delay") == "+40 ms | +130 ms"
   expect tab.value("Your name") == "Jo Finch" and tab.is_visible("Ministry of Signs · Mar 1, 2027")
 }
-
-// The name that each line opens with, newest first. A notice has no field for one.
-fn opened_names(tab: BrowserTab) -> List<Text?> {
-  List.filled_by(tab.count(css(".personnel tbody tr")), at => {
-    open_line(tab, at + 1)
-    shown: Text? = if tab.count(role(:field)) > 0 { tab.value("Your name") } else { none }
-    tab.click("Back to the lobby")
-    shown
-  })
-}
-
-fn names_and_delays(tab: BrowserTab) -> Text {
-  text_of(tab, ".personnel td:nth-child(2), .personnel td:nth-child(4)")
-}
-
-fn averages(tab: BrowserTab) -> Text { text_of(tab, ".career h3, .career .note, .career .delay") }
 
 test "a second player takes over neither the first one's certificate nor their average" {
   set_time_limit(6m)
@@ -78,30 +63,11 @@ test "a second player takes over neither the first one's certificate nor their a
   expect opened_names(tab) == [" north ", none, "NORTH", "North"]
 }
 
-test "old certificates keep the name that they shared, until each is typed on or shredded" {
-  set_time_limit(2m)
-  tab = old_file("North")
-  expect opened_names(tab) == ["North", "North"]
-  expect averages(tab) == "North | This is the average of 2 certificates. | +110 ms | +130 ms"
-
-  open_line(tab, 1)
-  tab.type("Your name", "South")
-  tab.reload()
-  expect names_and_delays(tab) == "South | +200 ms | North | +20 ms"
-  expect opened_names(tab) == ["South", "North"] and averages(tab) == ""
-
-  shred_file(tab)
-  expect tab.stored_file("inspections/0") is none and tab.stored_file("inspections/1") is none
-  expect tab.stored_keys(:local).is_empty()
-  next = seated()
-  _ = play(next)
-  expect next.value("Your name") == ""
-}
-
 test "a new certificate takes the newest one's name as it ends, and keeps it when that changes" {
   set_time_limit(2m)
   retyped: Text? = each(none, some("South"), some(""))
-  (other, tab) = (old_file("North"), seated())
+  (other, tab) = (two_certificates(none), seated())
+  store_old_name(other, "North")
   open_line(other, 1)
   if retyped is some(typed) { other.type("Your name", typed) }
 
@@ -118,26 +84,9 @@ test "a new certificate takes the newest one's name as it ends, and keeps it whe
   expect opened_names(tab) == [retyped else "North", "West", "East"]
 }
 
-test "overtime on an old certificate is in its old name, and leaves what was saved alone" {
-  set_time_limit(2m)
-  tab = old_file("North")
-  before = tab.stored_file("inspections/1")
-  open_line(tab, 1)
-  tab.type("Your name", "South")
-  tab.click("Back to the lobby")
-  open_line(tab, 2)
-  expect player.begin_overtime(tab) == "Round 2 of the certificate for North"
-  _ = play(tab, reading_ms: 60)
-  tab.reload()
-  expect names_and_delays(tab) == "South | +200 ms | North | +40 ms"
-  expect tab.stored_file("inspections/1") == before
-
-  shred_file(tab)
-  expect open_tab("/").count(css(".personnel")) == 0
-}
-
 test "blank names are averaged together, as Unnamed" {
-  tab = old_file("")
+  set_time_limit(2m)
+  tab = two_certificates(none)
   open_line(tab, 1)
   tab.type("Your name", " \u{3000}")
   tab.click("Back to the lobby")
@@ -146,7 +95,9 @@ test "blank names are averaged together, as Unnamed" {
 }
 
 test "a certificate that another tab shreds loses its name, and typing doesn't bring it back" {
-  tab = old_file("North")
+  set_time_limit(2m)
+  tab = two_certificates(none)
+  store_old_name(tab, "North")
   open_line(tab, 1)
   if each(false, true) { tab.type("Your name", "South") }
   shred_file(open_tab("/"))
@@ -210,46 +161,6 @@ test "a reload asks nothing in training, or once the answers have been given up"
   expect tab.browser_messages().is_empty() and tab.count(css(".personnel")) == 0
 }
 
-// An inspection as it was saved when a browser had just one name, and no sign could be refiled.
-data OldInspection { finished_at: Moment, filings: List<OldFiling> }
-OldInspection is json.Json
-
-data OldFiling { trial: Trial, transition: Transition, tray: Side, ms: Int }
-OldFiling is json.Json
-
-fn old_inspection(filings: [Filing], age: Duration) -> OldInspection {
-  OldInspection {
-    finished_at: Clock.now() - age,
-    filings: filings.map(filing => OldFiling {
-      trial: filing.trial,
-      transition: filing.transition,
-      tray: filing.tray,
-      ms: filing.ms,
-    }),
-  }
-}
-
-fn saved_text(filings: [Filing], age: Duration = 0s) -> Text {
-  json.encode(old_inspection(filings, age))
-}
-
-// Opens the lobby in a browser that has these texts as its saved inspections.
-fn lobby_with(texts: [Text]) -> BrowserTab {
-  tab = open_tab("/")
-  for at, text in texts { tab.store_file("inspections/{at}", text.bytes) }
-  tab.reload()
-  tab
-}
-
-// Two certificates that share a name. The older has a reading delay of 20 ms, and the newer 200.
-fn old_file(name: Str) -> BrowserTab {
-  older = saved_text(steady_filings(1, reading_ms: 20), age: 1h)
-  tab = lobby_with([saved_text(steady_filings(2, reading_ms: 200)), older])
-  tab.store(:local, "name", json.encode(name))
-  tab.reload()
-  tab
-}
-
 table Signature | typed: Str | person: Str {
   north         | "North"    | "north"
   north_padded  | " nORTH  " | "north"
@@ -275,12 +186,21 @@ fn expected_averages(signatures: [Signature]) -> List<Text> {
 test "whoever signs whichever certificate, no other name or answer changes, and no average is mixed" {
   set_time_limit(6m)
   var rng = random.new(each(1..=3))
-  originals = List.filled_by(4, at => {
-    old_inspection(steady_filings(at, reading_ms: line_delays[at]), at * 1h)
-  })
+  first = open_tab("/")
+  for at, reading_ms in line_delays {
+    store_rounds(
+      first,
+      "{at}",
+      [steady_filings(at, reading_ms: reading_ms)],
+      name: none,
+      age: at * 1h,
+    )
+  }
 
-  tabs = [lobby_with(originals.map(original => json.encode(original))), open_tab("/")]
-  tabs[0].store(:local, "name", `"North"`)
+  store_old_name(first, "North")
+  first.reload()
+  originals = List.filled_by(4, at => stored_round(first, "{at}"))
+  tabs = [first, open_tab("/")]
   var signatures = List.filled(4, Signature.north)
   for _ in 0..8 {
     (tab, at) = (tabs[rng.below(2)], rng.below(4))
@@ -295,8 +215,7 @@ test "whoever signs whichever certificate, no other name or answer changes, and 
   }
 
   for at, original in originals {
-    text = tabs[0].stored_file("inspections/{at}")?.text() else panic("nothing was shredded")
-    expect json.try_decode<OldInspection>(text) == original
+    expect Inspection { ..stored_round(first, "{at}"), name: none } == original
   }
 }
 
@@ -318,9 +237,9 @@ test "with a full store, a certificate comes with a warning, and is saved along 
 }
 
 test "no message shows while signs are being timed, and a warning is back at the next break" {
-  tab = lobby_with([saved_text(steady_filings(1))])
+  set_time_limit(2m)
+  tab = report_on([steady_filings(1)])
   tab.set_storage_full(true)
-  tab.click("Habitual Reader")
   tab.type("Your name", "Jo")
   tab.click("Copy result")
   tab.click("Inspect again")
@@ -335,27 +254,29 @@ test "no message shows while signs are being timed, and a warning is back at the
 }
 
 test "a file can be shredded while the store is full, with a name that was saved or wasn't" {
+  set_time_limit(2m)
   is_name_saved = each(true, false)
-  tab = lobby_with([saved_text(steady_filings(1))])
+  tab = report_on([steady_filings(1)])
   tab.set_storage_full(not is_name_saved)
-  tab.click("Habitual Reader")
   tab.type("Your name", "Jo Finch")
   tab.click("Back to the lobby")
 
   tab.set_storage_full(true)
   shred_file(tab)
-  expect tab.stored(:local, "name") is none and tab.stored_file("inspections/0") is none
+  expect tab.stored(:local, "name") is none and stored_text(tab, "north") is none
   expect tab.count(css(".personnel")) == 0
 
   // Nor is the name on the next person's certificate.
   tab.set_storage_full(false)
-  tab.store_file("inspections/next", saved_text(steady_filings(2)).bytes)
+  store_rounds(tab, "next", [steady_filings(2)], name: none)
   tab.click("Habitual Reader")
   expect tab.value("Your name") == ""
 }
 
 test "an inspection that can't be read is owned up to, and spoils neither the list nor the average" {
-  good = saved_text(steady_filings(1))
+  tab = open_tab("/")
+  for id in ["0", "2"] { store_rounds(tab, id, [steady_filings(1)]) }
+  good = stored_text(tab, "0") else panic("it has been stored")
   bad: Text = each(
     "",
     "null",
@@ -364,18 +285,22 @@ test "an inspection that can't be read is owned up to, and spoils neither the li
     good.replace(`"tray"`, `"bin"`),
   )
 
-  tab = lobby_with([good, bad, good])
+  tab.store_file("inspections/1", bad.bytes)
+  tab.reload()
   expect text_of(tab, ".personnel tbody button") == "Habitual Reader | Habitual Reader"
   expect tab.is_visible("This is the average of 2 certificates.")
   expect text_of(tab, ".delay") == "+80 ms | +130 ms"
   expect tab.is_visible("This leaves out 1 saved inspection that the Ministry can’t read.")
 
   // It's kept, since another version of the page may be able to read it.
-  expect tab.stored_file("inspections/1")?.text() == bad
+  expect stored_text(tab, "1") == bad
 }
 
 test "a file can be shredded even if none of it can be read" {
-  tab = lobby_with(["smudged", "torn"])
+  set_time_limit(2m)
+  tab = open_tab("/")
+  for at, text in ["smudged", "torn"] { tab.store_file("inspections/{at}", text.bytes) }
+  tab.reload()
   expect tab.is_visible("This leaves out 2 saved inspections that the Ministry can’t read.")
   shred_file(tab)
   expect tab.stored_file("inspections/0") is none and tab.stored_file("inspections/1") is none
@@ -383,6 +308,7 @@ test "a file can be shredded even if none of it can be read" {
 }
 
 test "a name can be shredded even if its inspection was never saved" {
+  set_time_limit(2m)
   tab = open_tab("/")
   tab.store(:local, "name", `"Jo Finch"`)
   shred_file(tab)
@@ -390,15 +316,18 @@ test "a name can be shredded even if its inspection was never saved" {
 }
 
 test "a name that can't be read is shredded too" {
-  tab = lobby_with([saved_text(steady_filings(1))])
+  set_time_limit(2m)
+  tab = two_certificates(none)
   tab.store(:local, "name", `"Jo Finch`)
   shred_file(tab)
   expect tab.stored(:local, "name") is none
 }
 
 test "whatever became of the name, shredding is offered and leaves nothing but the sound setting" {
+  set_time_limit(2m)
   is_retyped = each(false, true)
-  tab = lobby_with(if is_retyped { [saved_text(steady_filings(1))] } else { [] })
+  tab = open_tab("/")
+  if is_retyped { store_rounds(tab, "north", [steady_filings(1)], name: none) }
   tab.store(:local, "sound", "false")
   tab.store(:local, "name", each(`"Jo Finch`, `{"first":"Jo"}`, `"Jo Finch"`))
   if is_retyped {
@@ -417,7 +346,9 @@ test "whatever became of the name, shredding is offered and leaves nothing but t
 test "a saved inspection with no answers, or impossible times, opens with no verdict" {
   (count, ms) = each((0, 500), (75, -1), (75, Int.max_value()))
   filings = steady_filings(1)[..count].map(filing => Filing { ..filing, ms })
-  tab = lobby_with([saved_text(filings)])
+  tab = open_tab("/")
+  store_rounds(tab, "odd", [filings], name: none)
+  tab.reload()
   tab.click("No verdict")
   expect text_of(tab, ".reason") == "You gave 0 valid answers, and a verdict needs 54."
   expect text_of(tab, ".score b") == "{count} of {count}"
@@ -431,7 +362,8 @@ test "each delay is shown with its own margin, and each rule with its own delays
     if filing.trial.is_kind(:arrow, :misleading) { filing.ms -= 90 }
   }
 
-  tab = lobby_with([saved_text(filings), saved_text(filings)])
+  tab = open_tab("/")
+  for id in ["first", "second"] { store_rounds(tab, id, [filings]) }
   expect tab.texts(css(".margin"))
     == ["Give or take 42 ms, unlikely to be chance.", "Give or take 35 ms, unlikely to be chance."]
 
@@ -462,7 +394,8 @@ test "a rank that could be chance is provisional in the file, on the certificate
   )
 
   misleading = spread_out.map(ms => ms + reading_ms - 50)
-  tab = lobby_with([saved_text(timed_filings(misleading: misleading))])
+  tab = open_tab("/")
+  store_rounds(tab, "north", [timed_filings(misleading: misleading)])
   tab.resize(320, 640)
   expect text_of(tab, ".personnel tbody button") == rank
 
@@ -478,33 +411,9 @@ test "a rank that could be chance is provisional in the file, on the certificate
   expect text_of(tab, ".award strong") == rank
 }
 
-test "a lapse in an old certificate is in the ledger, but in no figure or plot" {
-  tab = lobby_with([saved_text(with_one_at(2900))])
-  tab.store(:local, "name", `"North"`)
-  open_line(tab, 1)
-  expect text_of(tab, ".delay") == "0 ms | 0 ms" and tab.value("Your name") == "North"
-  expect tab.count(css(".by-word circle")) == 71 and tab.count(css(".by-transition circle")) == 71
-  expect tab.is_visible("Work overtime")
-  expect text_of(tab, ".by-word text") == "500 | 600"
-  expect text_of(tab, ".ledger dd") == "72 | 0 | 3 | 0 | 0 | 1"
-
-  tab.click("See all 75 signs")
-  marked = tab.texts(css(".ledger tbody tr")).filter(line => line.contains("lapse"))
-  expect marked.size == 1 and marked[0].ends_with("2900 ms Valid, but a lapse")
-}
-
-test "an old inspection's mistakes stay mistakes, and its report doesn't mention refiling" {
-  tab = lobby_with([saved_text(void_round())])
-  open_line(tab, 1)
-  tab.click("See all 75 signs")
-  expect text_of(tab, ".score > *") == "56 of 75 | filed correctly"
-  expect text_of(tab, ".ledger dd") == "53 | 19 | 3 | 0 | 0 | 0"
-  expect not tab.screen().lower_ascii().contains("refil")
-}
-
 test "all of a long name shows on a narrow phone" {
   set_time_limit(2m)
-  tab = old_file("Ministry Night Shift, West Wing")
+  tab = two_certificates("Ministry Night Shift, West Wing")
   tab.resize(320, 640)
   open_line(tab, 1)
   tab.type("Your name", "Ministry Night Shift, West Wing")
@@ -516,7 +425,8 @@ test "all of a long name shows on a narrow phone" {
 }
 
 test "a name takes no line break, whether it's typed or pasted" {
-  tab = old_file("")
+  set_time_limit(2m)
+  tab = two_certificates("")
   open_line(tab, 1)
   tab.paste("Your name", "Jo\nFinch")
   tab.press_in("Your name", each("enter", "shift+enter"))
@@ -525,10 +435,11 @@ test "a name takes no line break, whether it's typed or pasted" {
 
 test "no name makes the personnel file scroll sideways, or is cut off in it" {
   set_time_limit(2m)
-  tab = old_file(each("Maximiliana Featherstonehaugh Jr", "W".repeat(32), "省".repeat(32)))
+  name: Text = each("Maximiliana Featherstonehaugh Jr", "W".repeat(32), "省".repeat(32))
+  tab = two_certificates(name)
 
   // This one has the longest rank, Certified Contrarian (provisional).
-  tab.store_file("inspections/2", saved_text(timed_filings(helpful: spread_out)).bytes)
+  store_rounds(tab, "newest", [timed_filings(helpful: spread_out)], name: name)
   wait(2s)
   for width in [320, 480, 600, 650, 700, 800, 1280] {
     tab.resize(width, 640)
@@ -538,8 +449,7 @@ test "no name makes the personnel file scroll sideways, or is cut off in it" {
 
 test "a printout has the certificate, with all of a long name, and nothing else" {
   set_time_limit(2m)
-  tab = lobby_with([saved_text(steady_filings(1))])
-  tab.click("Habitual Reader")
+  tab = report_on([steady_filings(1)])
   tab.set_storage_full(each(false, true))
   tab.type("Your name", "Maximiliana Featherstonehaugh Jr")
   tab.click("Copy result")

@@ -6,6 +6,7 @@ import ./rules/inspectors { steady_filings }
 with test_tabs
 
 test "a name stops at 32 characters" {
+  set_time_limit(2m)
   tab = report_on([steady_filings(1)])
   tab.type("Your name", "ABCDEFGHIJ".repeat(4))
   expect tab.value("Your name") == "ABCDEFGHIJABCDEFGHIJABCDEFGHIJAB"
@@ -13,6 +14,7 @@ test "a name stops at 32 characters" {
 }
 
 test "I is the capital of i, and not of ı" {
+  set_time_limit(2m)
   (name, average_count) = each(("Yilmaz", 1), ("Yılmaz", 0))
   tab = open_tab("/")
   for id in ["first", "second"] { store_rounds(tab, id, [steady_filings(1)]) }

@@ -1,6 +1,8 @@
 import json
 import test_tabs { BrowserTab, css, open_tab, wait }
-import ./clerk { file_lines, open_line, reopened, report_on, shred_file, store_rounds }
+import ./clerk {
+  file_lines, open_line, reopened, report_on, shred_file, store_old_name, store_rounds,
+}
 import ./player { begin_overtime, earn_another, file_signs, play, play_unevenly, seated, text_of }
 import ./rules/careers { Inspection, Posting }
 import ./rules/inspectors { steady_filings, uneven_round }
@@ -133,7 +135,7 @@ test "a shredded certificate stays on show with all its rounds, but promises no 
   set_time_limit(2m)
   (reader, worker) = (report_on([uneven_round()]), reopened())
   worker.click("Work overtime")
-  clerk.store_rounds(reader, "north", [uneven_round(), uneven_round()])
+  store_rounds(reader, "north", [uneven_round(), uneven_round()])
   expect text_of(worker, ".assignment") == "Round 3 of the certificate for North"
   shred_file(open_tab("/"))
   expect text_of(reader, ".score b") == "150 of 150" and not reader.is_visible("Work overtime")
@@ -227,7 +229,7 @@ test "however overtime gets its own line, it has the name that its certificate h
   (mishap, is_before_end) = (each(Mishap.all), each(true, false))
   store_ann_and_bo(4, name: none)
   (tab, other) = (older_report(), older_report())
-  other.store(:local, "name", `"Ann"`)
+  store_old_name(other, "Ann")
   _ = begin_overtime(tab)
 
   // The certificate has a browser's old single name, unless another is typed during the round.

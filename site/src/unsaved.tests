@@ -1,12 +1,12 @@
 // What one tab has failed to save, while another tab changes the file.
-import json
 import random
 import test_tabs { BrowserTab, css, open_tab, role, wait }
-import ./clerk { anns_report, file_lines, open_line, reopened, shred_file, store_rounds }
+import ./clerk {
+  anns_report, file_lines, open_line, reopened, shred_file, store_rounds, stored_round,
+}
 import ./player {
   begin_another, begin_overtime, earn_another, misfile_last, play, refile, seated, text_of,
 }
-import ./rules/careers { Inspection }
 import ./rules/inspectors { steady_filings }
 
 with test_tabs
@@ -170,8 +170,7 @@ test "however tabs' saves fail, a name only ever gives way to the one that was t
 }
 
 fn saved_name(tab: BrowserTab, id: Str) -> Text {
-  text = tab.stored_file("inspections/{id}")?.text() else panic("nothing was shredded")
-  json.decode<Inspection>(text).name else panic("it was saved with a name")
+  stored_round(tab, id).name else panic("it was saved with a name")
 }
 
 test "a refiling and another tab's name both last, whichever is made first or saved first" {
