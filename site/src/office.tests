@@ -1,5 +1,7 @@
 import test_tabs { BrowserTab, css, open_tab, wait }
-import ./player { Seen, end_break, file_signs, in_training, next_sign, seated, text_of }
+import ./player {
+  Seen, end_break, file_signs, in_training, misfile_last, next_sign, seated, text_of,
+}
 
 with test_tabs
 
@@ -311,4 +313,39 @@ test "training can be taken again from its first sign, and adds nothing to the p
   for label in ["Pause", "Leave"] { tab.click(label) }
   expect tab.is_visible("Start with training") and tab.count(css(".personnel")) == 0
   expect open_tab("/").count(css(".personnel")) == 0
+}
+
+test "an inspection is kept from its last answer, without waiting for the stamp" {
+  set_time_limit(2m)
+  tab = seated()
+  _ = misfile_last(tab)
+  wait(1s)
+  tab.reload()
+  expect tab.count(css(".personnel tbody tr")) == 1
+}
+
+test "wherever a reload comes, the answers have been kept or else the browser asks first" {
+  set_time_limit(3m)
+  (count, delay) = (each(0, 1, 25, 74, 75), each(100ms, 5s))
+  tab = seated()
+  file_signs(tab, 1, count)
+  wait(delay)
+  tab.reload()
+  expect tab.count(css(".personnel tbody tr")) == if count == 75 { 1 } else { 0 }
+  expect tab.browser_messages().has("Leave site?") == (0 < count < 75)
+}
+
+test "a reload asks nothing in training, or once the answers have been given up" {
+  is_practice = each(true, false)
+  tab = if is_practice { in_training() } else { seated() }
+  file_signs(tab, 1, if is_practice { each(2, 12) } else { 2 })
+  if not is_practice {
+    tab.press("escape")
+    tab.click("Leave")
+    tab.click("Shred and leave")
+  }
+
+  wait(1s)
+  tab.reload()
+  expect tab.browser_messages().is_empty() and tab.count(css(".personnel")) == 0
 }

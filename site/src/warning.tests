@@ -1,9 +1,10 @@
 // The warning that a save failed.
 import random
 import sim
-import test_tabs { BoundingBox, BrowserTab, css, role, wait }
-import ./clerk { anns_report, file_lines, open_line }
-import ./player { begin_overtime, earn_another, file_signs, next_sign }
+import test_tabs { BoundingBox, BrowserTab, css, open_tab, role, wait }
+import ./clerk { anns_report, file_lines, open_line, reopened, report_on }
+import ./player { begin_overtime, earn_another, file_signs, next_sign, play, seated, text_of }
+import ./rules/inspectors { steady_filings }
 import ./ruler { is_in_window }
 
 with test_tabs
@@ -204,7 +205,7 @@ test "a report's button that gets the focus isn't left under the warning" {
 
 test "a tab keeps its warning, though another has replaced its name or saved it" {
   set_time_limit(3m)
-  (first, second) = (anns_report(), clerk.reopened())
+  (first, second) = (anns_report(), reopened())
   first.set_storage_full(true)
   first.type("Your name", "Anna")
   second.type("Your name", "Bo")
@@ -214,4 +215,52 @@ test "a tab keeps its warning, though another has replaced its name or saved it"
   earn_another(first)
   expect warnings(first) == 0 and warnings(second) == 1
   expect file_lines() == "Bo | Bo"
+}
+
+test "with a full store, a certificate comes with a warning, and is saved along with the next" {
+  set_time_limit(6m)
+  tab = seated()
+  tab.set_storage_full(true)
+  _ = play(tab, reading_ms: 40)
+  expect text_of(tab, ".delay") == "+40 ms | +130 ms"
+  expect tab.has_text(role(:alert), "couldn't be saved on this device")
+  other = open_tab("/")
+  expect other.count(css(".personnel")) == 0
+
+  tab.set_storage_full(false)
+  earn_another(tab, reading_ms: 150)
+  expect tab.count(role(:alert)) == 0
+  other.reload()
+  expect text_of(other, ".personnel tbody button") == "Incurable Reader | Occasional Glancer"
+}
+
+test "no message shows while signs are being timed, and a warning is back at the next break" {
+  set_time_limit(2m)
+  tab = report_on([steady_filings(1)])
+  tab.set_storage_full(true)
+  tab.type("Your name", "Jo")
+  tab.click("Copy result")
+  tab.click("Inspect again")
+  expect tab.screen().contains("couldn't be saved") and tab.screen().contains("has been copied")
+
+  tab.click("Ready")
+  expect tab.texts(css("body")) == tab.texts(css(".desk"))
+  _ = next_sign(tab)
+  expect tab.texts(css("body")) == tab.texts(css(".desk"))
+  tab.press("escape")
+  expect tab.screen().contains("couldn't be saved")
+}
+
+test "the warning doesn't lie over a tray while a sign is up" {
+  tab = open_tab("/")
+  tab.resize(844, 390)
+  tab.set_storage_full(true)
+  tab.click("Begin inspection")
+  tab.click("Mute")
+  expect tab.is_visible(css(".save-warning"))
+  tab.click("Ready")
+  _ = next_sign(tab)
+  tray = tab.bounding_box(css(".tray-left"))
+  expect tab.bounding_boxes(css(".tray-left, .save-warning")).filter(box => box.overlaps(tray))
+    == [tray]
 }
