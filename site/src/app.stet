@@ -30,8 +30,8 @@ view Page() {
   >
     match office.screen {
       :lobby => <Lobby/>
-      :desk(sitting) => <Desk sitting={sitting}/>
-      :report(entry) => <Report entry={entry}/>
+      :desk(duty) => <Desk sitting={duty.sitting}/>
+      :report(entry, turned_away) => <Report entry={entry} turned_away={turned_away}/>
     }
     <Warning/>
     <dialog.ConfirmDialog/>

@@ -6,7 +6,7 @@ import ./rules/deck
 import ./rules/lessons { course }
 import ./rules/overtime { Entry, Obstacle }
 import ./rules/session { Session }
-import ./rules/signs { Side }
+import ./rules/signs { Side, Trial }
 import ./sounds
 
 // The rule shows for the same time before every sign, whether or not it has changed.
@@ -15,71 +15,82 @@ const stamping_time = 450ms
 const scolding_time = 1800ms
 const teaching_time = 3s
 
-pub type Screen = lobby | desk(Session) | report(Entry)
+pub type Purpose = training | inspection | overtime(certificate_id: Text)
+
+// A sitting and what it's for. `kept` is its round as it was saved, while the last stamp is still
+// up.
+pub data Duty { sitting: Session, purpose: Purpose, kept: archive.Kept? = none }
+
+// `turned_away` is why the inspection on show isn't the overtime that it began as.
+pub type Screen = lobby | desk(Duty) | report(entry: Entry, turned_away: Obstacle?)
 
 pub var screen = Screen.lobby
-pub var is_training = false
 
-// The id of the certificate that the round at the desk is for.
-pub var overtime_on: Text? = none
-
-// Why the inspection on show isn't the overtime that it began as.
-pub var turned_away: Obstacle? = none
-
-// A finished round as it was saved, while its last stamp is still up.
-var kept: archive.Kept? = none
-
-pub live sitting: Session? = if @screen is :desk(current) { current } else { none }
+pub live sitting: Session? = if @screen is :desk(duty) { duty.sitting } else { none }
+pub live purpose: Purpose? = if @screen is :desk(duty) { duty.purpose } else { none }
+pub live is_training = @purpose is some(:training)
 live phase = @sitting?.phase
 live stamped = @sitting?.stamped()
 live is_under_way = @sitting is some(current) and 0 < current.filings.size < current.trials.size
 
-pub fn begin_inspection() {
-  @screen = :desk(Session(deck.deal(Random.below(1 << 32))))
-  @is_training = false
-  @overtime_on = none
-}
+pub fn begin_training() { sit(course.map(lesson => lesson.trial), :training) }
 
-pub fn begin_overtime(id: Str) {
-  begin_inspection()
-  @overtime_on = id
-}
+pub fn begin_inspection() { sit(fresh_deal(), :inspection) }
 
-pub fn begin_training() {
-  @screen = :desk(Session(course.map(lesson => lesson.trial)))
-  @is_training = true
-  @overtime_on = none
+pub fn begin_overtime(id: Str) { sit(fresh_deal(), :overtime(id)) }
+
+fn fresh_deal() -> List<Trial> { deck.deal(Random.below(1 << 32)) }
+
+fn sit(take trials: List<Trial>, take chosen: Purpose) {
+  @screen = :desk(Duty { sitting: Session(trials), purpose: chosen })
 }
 
 pub fn leave() { @screen = :lobby }
 
-pub fn open(entry: Entry, obstacle: Obstacle? = none) {
-  @screen = :report(entry)
-  @turned_away = obstacle
-}
+pub fn open(entry: Entry) { @screen = :report(entry, none) }
 
 pub fn resume() {
-  if edit @screen is :desk(current) { current.resume() }
+  if edit @screen is :desk(duty) { duty.sitting.resume() }
 }
 
 pub fn pause() {
-  if edit @screen is :desk(current) { current.pause() }
+  if edit @screen is :desk(duty) { duty.sitting.pause() }
 }
 
 // The time is the event's own, so a busy page adds nothing to it.
 pub fn file(tray: Side, time_stamp: F64) {
   pressed_ms = whole_ms(time_stamp)
-  filed = if edit @screen is :desk(current) {
-    if current.stamped() is none {
-      current.file(tray, pressed_ms)
+  if edit @screen is :desk(duty) {
+    if duty.sitting.stamped() is none {
+      duty.answer(tray, pressed_ms)
     } else {
-      current.refile(tray, pressed_ms)
+      duty.refile(tray, pressed_ms)
     }
-  } else {
-    none
   }
+}
 
-  if filed is some(filing) { sounds.stamp(filing.is_right()) }
+fn Duty.answer(edit self, tray: Side, pressed_ms: Int) {
+  filing = @sitting.file(tray, pressed_ms) else return
+  sounds.stamp(filing.is_right())
+
+  // A round is kept before its last stamp is over, since the page may be gone by then.
+  if @purpose is :training or @sitting.filings.size < @sitting.trials.size { return }
+  overtime_on: Text? = if @purpose is :overtime(id) { id } else { none }
+  @kept =
+    archive.keep(Inspection { finished_at: Clock.now(), filings: @sitting.filings }, overtime_on)
+}
+
+fn Duty.refile(edit self, tray: Side, pressed_ms: Int) {
+  filing = @sitting.refile(tray, pressed_ms) else return
+  sounds.stamp(filing.is_right())
+
+  // If this was the last sign, its round has been saved already.
+  if edit @kept is some(round) {
+    archive.amend(round.round_id, @sitting.filings)
+
+    // The report opens from this copy, since another tab may have shredded the saved one.
+    round.entry.amend_last_round(@sitting.filings)
+  }
 }
 
 task keep_pace {
@@ -90,46 +101,37 @@ task keep_pace {
 
     // The sign is timed from the frame that draws it.
     frame_time = await Window.next_frame()
-    if edit @screen is :desk(current) { current.show(whole_ms(frame_time)) }
+    show_sign(whole_ms(frame_time))
   } else if @stamped is some(filing) {
-    // An inspection is kept before its last stamp is over, since the page may be gone by then.
-    if completed_inspection() is some(inspection) { keep(inspection) }
     await sleep(time_to_dwell(filing.is_right()))
-    if edit @screen is :desk(current) { current.move_on() }
-    if @kept.take() is some(round) { open(round.entry, obstacle: round.obstacle) }
+    move_on()
   }
-}
-
-fn completed_inspection() -> Inspection? {
-  current = try @sitting
-  if @is_training or current.filings.size < current.trials.size { return none }
-  Inspection { finished_at: Clock.now(), filings: current.filings }
-}
-
-fn keep(inspection: Inspection) {
-  // A round comes here again if its last sign is refiled, and mustn't be saved as a second one.
-  if edit @kept is some(round) {
-    archive.amend(round.round_id, inspection.filings)
-
-    // The report opens from this copy, since another tab may have shredded the saved one.
-    round.entry.amend_last_round(inspection.filings)
-    return
-  }
-
-  @kept = archive.keep(inspection, @overtime_on)
 }
 
 fn time_to_dwell(is_right: Bool) -> Duration {
   if is_right { stamping_time } else if @is_training { teaching_time } else { scolding_time }
 }
 
-live filed_report: Entry? = if @screen is :report(shown) { archive.find(shown.id) } else { none }
+fn show_sign(now_ms: Int) {
+  if edit @screen is :desk(duty) { duty.sitting.show(now_ms) }
+}
+
+// What follows a stamp is more of the sitting, or else the report on a round that has been kept.
+fn move_on() {
+  if @screen is :desk(duty) and duty.kept is some(round) {
+    @screen = :report(round.entry, round.obstacle)
+  } else if edit @screen is :desk(duty) {
+    duty.sitting.move_on()
+  }
+}
+
+live filed_report: Entry? = if @screen is :report(shown, _) { archive.find(shown.id) } else { none }
 
 // A report takes in another tab's rounds, and stays as it last was if it's shredded.
 task follow_report {
   restart on @filed_report
 
-  if @filed_report is some(entry) { @screen = :report(entry) }
+  if @filed_report is some(entry) and edit @screen is :report(shown, _) { shown = entry }
 }
 
 task pause_when_away {

@@ -22,7 +22,7 @@ view Break(sitting: Session) {
     <h2>"Paused"</h2>
     <p>"The first sign after a pause is a warm-up, and its time won’t count."</p>
   } else if sitting.filings.is_empty() {
-    if office.overtime_on is some(id) {
+    if office.purpose is some(:overtime(id)) {
       <h2>"Overtime"</h2>
       <Assignment id={id}/>
     } else {

@@ -3,7 +3,7 @@ import widgets/toasts
 import ../archive
 import ../office
 import ../rules/findings
-import ../rules/overtime { Entry }
+import ../rules/overtime { Entry, Obstacle }
 import ../rules/verdicts { Verdict }
 import ./breakdown { Breakdown }
 import ./certificate { Certificate }
@@ -11,7 +11,7 @@ import ./evidence { Evidence }
 import ./ledger { Ledger }
 import ./timesheet { Timesheet }
 
-pub view Report(entry: Entry) {
+pub view Report(entry: Entry, turned_away: Obstacle?) {
   live outcome = entry.outcome()
   live rounds = entry.rounds()
   live offers_overtime = @outcome is :verdict(_) and archive.obstacle_to_overtime(entry.id) is none
@@ -19,7 +19,7 @@ pub view Report(entry: Entry) {
     @offers_overtime and @outcome is :verdict(found) and findings.could_be_chance(found.reading)
 
   <div class="report">
-    if office.turned_away is some(obstacle) {
+    if turned_away is some(obstacle) {
       <p class="paper turned-away" role="status">
         "The certificate that you were working on {obstacle.words}, so this round is a new inspection."
       </p>
