@@ -74,7 +74,7 @@ The rules below are proved of the code that deals, judges and measures, provided
 Signs and answers:
 
 - **Every sign has exactly one right answer under a rule,** and only the property that the rule names decides it. Red ink goes left and blue right, and a position or an arrow goes to its own side. A word is helpful if it names the right tray, by side or by color, and misleading if it names the other (`signs.stet`).
-- **Every round is dealt eight helpful and eight misleading signs for each rule,** however it's shuffled (`deck.stet`). Rounds that are balanced make a balanced certificate (`overtime.stet`). That each saved round is one whole deal, and that none of those signs opens a shift, are only tested.
+- **Every round is dealt eight helpful and eight misleading signs for each rule,** however it's shuffled (`deck.stet`). Rounds that are balanced make a balanced certificate (`certificates.stet`). That each saved round is one whole deal, and that none of those signs opens a shift, are only tested.
 - **No sign is skipped or answered twice,** and each is judged by the rule that it was dealt with. A first answer is taken exactly when the sign is showing and the press wasn't made before it appeared. The deal never changes during a round, and nor does an answer, except by refiling (`session.stet`).
 - **An answer's time runs from the sign's appearance to the press,** and is never negative (`session.stet`).
 - **A sign is refiled exactly when its "Misfiled" stamp is up and the right tray is chosen,** by a press that wasn't made before the mistake. It's then filed correctly, and timed from its appearance to that press. Its first press stays on record, no other answer changes, and none is added (`session.stet`).
@@ -93,7 +93,7 @@ Those rules say which answers are used. The sums themselves are only tested: eve
 Certificates:
 
 - **Overtime only adds.** When the saved rounds are put together, none is lost, and no name, date or earlier round changes. A round goes on the end of its own certificate if that has fewer than five, and otherwise gets its own line. A certificate whose first round counts keeps a verdict (`overtime.stet`). That no round is counted twice, and that rounds come in the order that they were worked, are only tested.
-- **Naming a certificate changes neither its answers nor its date** (`careers.stet`).
+- **Naming a certificate changes neither its answers nor its date** (`saved_rounds.stet`).
 - **A change that's only to a round's name leaves its answers alone, and one that's only to its answers leaves its name.** When two changes are put together, the later name wins (`amendments.stet`). Which changes a tab makes, and that other tabs hear of them in order, are only tested.
 - **No average mixes certificates with different names.** Each is made from all the certificates in its name, and every name that has two gets one (`careers.stet`). Which name a certificate starts with, and which spellings count as one name, are only tested.
 

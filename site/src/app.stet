@@ -31,7 +31,10 @@ view Page() {
     match office.screen {
       :lobby => <Lobby/>
       :desk(duty) => <Desk sitting={duty.sitting}/>
-      :report(entry, turned_away) => <Report entry={entry} turned_away={turned_away}/>
+      :report(certificate, turned_away) => <Report
+        certificate={certificate}
+        turned_away={turned_away}
+      />
     }
     <Warning/>
     <dialog.ConfirmDialog/>

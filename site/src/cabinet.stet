@@ -3,10 +3,10 @@ import page
 import storage
 import ./grapevine
 import ./rules/amendments { Amendment }
-import ./rules/careers { Inspection }
+import ./rules/saved_rounds { SavedRound }
 import ./warning
 
-live saved = storage.records<Inspection>("inspections", shows_notice: false)
+live saved = storage.records<SavedRound>("inspections", shows_notice: false)
 
 // The rounds that this tab has made or changed, and has yet to save, each with every change that
 // it has made or heard of meanwhile. `saved` keeps its own copy of these, and ignores the disk's.
@@ -18,7 +18,7 @@ pub live is_unavailable = @saved.is_unavailable
 pub live unreadable_count = @saved.unreadable.size
 
 // Every round that can be read, with all the changes that this tab knows of.
-pub fn rounds() -> Map<Text, Inspection> {
+pub fn rounds() -> Map<Text, SavedRound> {
   var all = copy @saved.all
   for id, amendment in @unsaved {
     if edit all.get(id) is some(round) { amendment.apply(edit round) }
@@ -31,7 +31,7 @@ pub fn rounds() -> Map<Text, Inspection> {
 pub fn ids() -> List<Text> { @saved.all.keys() + @saved.unreadable }
 
 // Returns the round's id.
-pub fn add(take round: Inspection) -> Text {
+pub fn add(take round: SavedRound) -> Text {
   id = page.uuid()
   @saved.set(id, round)
 

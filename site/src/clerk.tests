@@ -2,9 +2,9 @@
 import json
 import test_tabs { BrowserTab, css, open_tab, role, wait }
 import ./player { text_of }
-import ./rules/careers { Inspection, Posting }
 import ./rules/filings { Filing }
 import ./rules/inspectors { steady_filings }
+import ./rules/saved_rounds { Posting, SavedRound }
 
 // With no name, the certificate goes by the browser's old single one.
 pub fn store_rounds(
@@ -16,7 +16,7 @@ pub fn store_rounds(
 ) {
   for serial, filings in rounds {
     posting: Posting? = if serial == 0 { none } else { Posting { certificate: id, serial } }
-    text = json.encode(Inspection { finished_at: Clock.now() - age, filings, name, posting })
+    text = json.encode(SavedRound { finished_at: Clock.now() - age, filings, name, posting })
     tab.store_file("inspections/{id}{"+".repeat(serial)}", text.bytes)
   }
 }
@@ -25,8 +25,8 @@ pub fn stored_text(tab: BrowserTab, id: Str) -> Text? {
   tab.stored_file("inspections/{id}")?.text()
 }
 
-pub fn stored_round(tab: BrowserTab, id: Str) -> Inspection {
-  json.decode<Inspection>(stored_text(tab, id) else panic("nothing was shredded"))
+pub fn stored_round(tab: BrowserTab, id: Str) -> SavedRound {
+  json.decode<SavedRound>(stored_text(tab, id) else panic("nothing was shredded"))
 }
 
 pub fn store_old_name(tab: BrowserTab, name: Str) { tab.store(:local, "name", json.encode(name)) }

@@ -6,8 +6,8 @@ import ./clerk {
   store_rounds, stored_round, two_certificates,
 }
 import ./player { earn_another, play, seated, text_of }
-import ./rules/careers { Inspection }
 import ./rules/inspectors { steady_filings }
+import ./rules/saved_rounds { SavedRound }
 
 with test_tabs
 
@@ -159,6 +159,6 @@ test "whoever signs whichever certificate, no other name or answer changes, and 
   }
 
   for at, original in originals {
-    expect Inspection { ..stored_round(first, "{at}"), name: none } == original
+    expect SavedRound { ..stored_round(first, "{at}"), name: none } == original
   }
 }

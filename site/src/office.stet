@@ -1,10 +1,11 @@
 // Where the inspector is, and the clock that moves a session along.
 import router
 import ./archive
-import ./rules/careers { Inspection }
+import ./rules/certificates { Certificate }
 import ./rules/deck
 import ./rules/lessons { course }
-import ./rules/overtime { Entry, Obstacle }
+import ./rules/overtime { Obstacle }
+import ./rules/saved_rounds { SavedRound }
 import ./rules/session { Session }
 import ./rules/signs { Side, Trial }
 import ./sounds
@@ -22,7 +23,7 @@ pub type Purpose = training | inspection | overtime(certificate_id: Text)
 pub data Duty { sitting: Session, purpose: Purpose, kept: archive.Kept? = none }
 
 // `turned_away` is why the inspection on show isn't the overtime that it began as.
-pub type Screen = lobby | desk(Duty) | report(entry: Entry, turned_away: Obstacle?)
+pub type Screen = lobby | desk(Duty) | report(certificate: Certificate, turned_away: Obstacle?)
 
 pub var screen = Screen.lobby
 
@@ -47,7 +48,7 @@ fn sit(take trials: List<Trial>, take chosen: Purpose) {
 
 pub fn leave() { @screen = :lobby }
 
-pub fn open(entry: Entry) { @screen = :report(entry, none) }
+pub fn open(certificate: Certificate) { @screen = :report(certificate, none) }
 
 pub fn resume() {
   if edit @screen is :desk(duty) { duty.sitting.resume() }
@@ -77,7 +78,7 @@ fn Duty.answer(edit self, tray: Side, pressed_ms: Int) {
   if @purpose is :training or @sitting.filings.size < @sitting.trials.size { return }
   overtime_on: Text? = if @purpose is :overtime(id) { id } else { none }
   @kept =
-    archive.keep(Inspection { finished_at: Clock.now(), filings: @sitting.filings }, overtime_on)
+    archive.keep(SavedRound { finished_at: Clock.now(), filings: @sitting.filings }, overtime_on)
 }
 
 fn Duty.refile(edit self, tray: Side, pressed_ms: Int) {
@@ -85,11 +86,11 @@ fn Duty.refile(edit self, tray: Side, pressed_ms: Int) {
   sounds.stamp(filing.is_right())
 
   // If this was the last sign, its round has been saved already.
-  if edit @kept is some(round) {
-    archive.amend(round.round_id, @sitting.filings)
+  if edit @kept is some(kept) {
+    archive.amend(kept.round_id, @sitting.filings)
 
     // The report opens from this copy, since another tab may have shredded the saved one.
-    round.entry.amend_last_round(@sitting.filings)
+    kept.certificate.amend_last_round(@sitting.filings)
   }
 }
 
@@ -118,20 +119,26 @@ fn show_sign(now_ms: Int) {
 
 // What follows a stamp is more of the sitting, or else the report on a round that has been kept.
 fn move_on() {
-  if @screen is :desk(duty) and duty.kept is some(round) {
-    @screen = :report(round.entry, round.obstacle)
+  if @screen is :desk(duty) and duty.kept is some(kept) {
+    @screen = :report(kept.certificate, kept.obstacle)
   } else if edit @screen is :desk(duty) {
     duty.sitting.move_on()
   }
 }
 
-live filed_report: Entry? = if @screen is :report(shown, _) { archive.find(shown.id) } else { none }
+live filed_report: Certificate? = if @screen is :report(shown, _) {
+  archive.find(shown.id)
+} else {
+  none
+}
 
 // A report takes in another tab's rounds, and stays as it last was if it's shredded.
 task follow_report {
   restart on @filed_report
 
-  if @filed_report is some(entry) and edit @screen is :report(shown, _) { shown = entry }
+  if @filed_report is some(certificate) and edit @screen is :report(shown, _) {
+    shown = certificate
+  }
 }
 
 task pause_when_away {

@@ -4,8 +4,8 @@ import ./clerk {
   file_lines, open_line, reopened, report_on, shred_file, store_old_name, store_rounds,
 }
 import ./player { begin_overtime, earn_another, file_signs, play, play_unevenly, seated, text_of }
-import ./rules/careers { Inspection, Posting }
 import ./rules/inspectors { steady_filings, uneven_round }
+import ./rules/saved_rounds { Posting, SavedRound }
 
 with test_tabs
 
@@ -216,7 +216,7 @@ fn befall_anns_certificate(tab: BrowserTab, mishap: Mishap) {
     // Another tab's fifth round, which was worked first.
     :filled => {
       posting = Posting { certificate: "ann", serial: 4 }
-      fifth = Inspection { finished_at: Clock.now() - 1h, filings: uneven_round(), posting }
+      fifth = SavedRound { finished_at: Clock.now() - 1h, filings: uneven_round(), posting }
       tab.store_file("inspections/fifth", json.encode(fifth).bytes)
     }
     :unreadable => tab.store_file("inspections/ann", "smudged".bytes)

@@ -1,21 +1,21 @@
 // What has been changed in a round since it was finished. Tabs pass these to each other in place of
 // whole rounds, so that one tab's old copy never undoes another's change.
 import json { Json }
-import ./careers { Inspection }
 import ./filings { Filing }
+import ./saved_rounds { SavedRound }
 
 pub data Amendment { name: Text? = none, filings: List<Filing>? = none }
 pub Amendment is Json
 
-pub fn Amendment.apply(self, edit inspection: Inspection) {
+pub fn Amendment.apply(self, edit round: SavedRound) {
   // It changes what it names, and nothing else.
-  claim inspection.name == if @name is none { old inspection.name } else { @name }
-  claim inspection.filings == (@filings else old inspection.filings)
-  claim inspection.finished_at == old inspection.finished_at
-  claim inspection.posting == old inspection.posting
+  claim round.name == if @name is none { old round.name } else { @name }
+  claim round.filings == (@filings else old round.filings)
+  claim round.finished_at == old round.finished_at
+  claim round.posting == old round.posting
 
-  if @name is some(name) { inspection.sign(name) }
-  if @filings is some(filings) { inspection.filings = filings }
+  if @name is some(name) { round.sign(name) }
+  if @filings is some(filings) { round.filings = filings }
 }
 
 pub fn Amendment.add(edit self, later: Amendment) {

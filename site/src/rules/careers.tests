@@ -1,5 +1,4 @@
 import ./inspectors { steady_filings }
-import ./overtime { Entry }
 
 test "two delays average out, with a narrower margin than either" {
   delays = [Delay { ms: -10, margin_ms: 60 }, Delay { ms: 90, margin_ms: 80 }]
@@ -11,13 +10,9 @@ test "a delay from two rounds weighs twice as much, and so does its margin" {
   expect average(weighted) == Delay { ms: 40, margin_ms: 25 }
 }
 
-fn inspection_with(reading_ms: Int) -> Inspection {
-  Inspection { finished_at: Clock.now(), filings: steady_filings(1, reading_ms: reading_ms) }
-}
-
-fn signed(name: Str, reading_ms: Int) -> Certificate {
-  entry = Entry { id: "", inspection: Inspection { ..inspection_with(reading_ms), name } }
-  entry.certificate() else panic("a steady inspector gets a verdict")
+fn signed(name: Str, reading_ms: Int) -> NamedVerdict {
+  verdict = verdicts.combine([steady_filings(1, reading_ms: reading_ms)])
+  NamedVerdict { name, verdict: verdict else panic("a steady inspector gets a verdict") }
 }
 
 test "each name has its own average, and someone who's called Unnamed isn't a blank" {
@@ -31,17 +26,4 @@ test "each name has its own average, and someone who's called Unnamed isn't a bl
 
   expect sum_up(newest_first).map(career => (career.name, career.certificates, career.reading.ms))
     == [("Strauß", 2, 20), ("", 2, 150)]
-}
-
-test "no name is saved with a notice of no verdict" {
-  var notice = Inspection { finished_at: Clock.now(), filings: [] }
-  notice.inherit_name(each(none, some("South")), [signed("North", 20)])
-  expect notice.name is none
-}
-
-// With no name at all, it would go by a browser's old one.
-test "a first certificate starts with a blank name of its own" {
-  var first = inspection_with(20)
-  first.inherit_name(none, [])
-  expect first.name == some("")
 }

@@ -1,22 +1,26 @@
 // The paper that the Ministry issues: a certificate, or a notice that there won't be one.
 import locale
 import ../archive
+import ../rules/certificates { Certificate }
 import ../rules/filings { count_right }
 import ../rules/findings
-import ../rules/overtime { Entry }
 import ../rules/verdicts { Delay, Outcome, Verdict }
 
-pub view Certificate(entry: Entry, outcome: Outcome) {
-  answers = entry.answers()
+pub view CertificatePaper(certificate: Certificate, outcome: Outcome) {
+  answers = certificate.answers()
   refiled = answers.count(filing => filing.is_refiled())
 
   <article class="certificate">
     <p class="eyebrow">
       "Ministry of Signs · "
-      <span class="date">{locale.moment_date(entry.inspection.finished_at)}</span>
+      <span class="date">{locale.moment_date(certificate.first_round.finished_at)}</span>
     </p>
     match outcome {
-      :verdict(verdict) => <Award id={entry.id} verdict={verdict} worked={entry.round_count()}/>
+      :verdict(verdict) => <Award
+        id={certificate.id}
+        verdict={verdict}
+        worked={certificate.round_count()}
+      />
       :too_few(valid) => <Refusal reason={findings.why_too_few(valid)}/>
       :none_in(group) => <Refusal reason={findings.why_none_in(group)}/>
     }

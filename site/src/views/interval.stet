@@ -53,8 +53,8 @@ view Assignment(id: Str) {
   <p class="assignment">
     if archive.obstacle_to_overtime(id) is some(obstacle) {
       "That certificate {obstacle.words}, so this will be a new inspection."
-    } else if archive.find(id) is some(entry) and archive.name_on(id) is some(name) {
-      "Round {entry.round_count() + 1} of the certificate for {shown_name(name)}"
+    } else if archive.find(id) is some(certificate) and archive.name_on(id) is some(name) {
+      "Round {certificate.round_count() + 1} of the certificate for {shown_name(name)}"
     }
   </p>
 }

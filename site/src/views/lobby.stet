@@ -38,7 +38,7 @@ pub view Lobby() {
     <ul class="specimens" aria-label="The three rules">
       for trial in specimens key trial.rule { <Specimen trial={trial}/> }
     </ul>
-    if not archive.is_empty { <PersonnelFile entries={archive.entries}/> }
+    if not archive.is_empty { <PersonnelFile certificates={archive.certificates}/> }
   </div>
 }
 

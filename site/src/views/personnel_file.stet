@@ -7,8 +7,8 @@ import ../archive
 import ../cabinet
 import ../office
 import ../rules/careers { Career }
+import ../rules/certificates { Certificate }
 import ../rules/findings { shown_name, signed_ms }
-import ../rules/overtime { Entry }
 import ../shredder
 import ./certificate { Delays }
 
@@ -24,16 +24,16 @@ data Line {
 
 Line is fields.Fields
 
-fn line_for(entry: Entry) -> Line {
-  (id, date) = (entry.id, locale.date_time(entry.inspection.finished_at))
-  certificate = entry.certificate() else return Line { id, date }
-  verdict = certificate.verdict
+fn line_for(certificate: Certificate) -> Line {
+  (id, date) = (certificate.id, locale.date_time(certificate.first_round.finished_at))
+  named = certificate.named_verdict() else return Line { id, date }
+  verdict = named.verdict
   Line {
     id,
     date,
-    name: shown_name(certificate.name),
+    name: shown_name(named.name),
     rank: findings.rank_title(verdict.reading),
-    counted: findings.rounds_that_count(verdict, entry.round_count()),
+    counted: findings.rounds_that_count(verdict, certificate.round_count()),
     reading: signed_ms(verdict.reading.ms),
     switching: signed_ms(verdict.switching.ms),
   }
@@ -47,13 +47,16 @@ const columns: List<data_table.Column> = [
   column("switching", "Switching", sortable: false, numeric: true),
 ]
 
-pub view PersonnelFile(entries: List<Entry>) {
-  live lines = entries.map(entry => line_for(entry))
+pub view PersonnelFile(certificates: List<Certificate>) {
+  live lines = certificates.map(certificate => line_for(certificate))
   live table = data_table.table(@lines, line => line.id, columns)
-  live averages = careers.sum_up(archive.certificates)
+  live averages = careers.sum_up(archive.named_verdicts)
 
   fn reopen(id: Str) {
-    office.open(entries.first_where(entry => entry.id == id) else panic("each line has an entry"))
+    office.open(
+      certificates.first_where(certificate => certificate.id == id)
+        else panic("each line has a certificate")
+    )
   }
 
   <section class="paper personnel">
@@ -64,7 +67,7 @@ pub view PersonnelFile(entries: List<Entry>) {
         "With two certificates in one name, the Ministry can average them for a surer figure."
       </p>
     }
-    if not entries.is_empty() {
+    if not certificates.is_empty() {
       <data_table.Table table={@table} label="Past inspections">
         view cell(line, field) {
           if field == "rank" {

@@ -2,19 +2,21 @@
 import widgets/toasts
 import ../archive
 import ../office
+import ../rules/certificates { Certificate }
 import ../rules/findings
-import ../rules/overtime { Entry, Obstacle }
+import ../rules/overtime { Obstacle }
 import ../rules/verdicts { Verdict }
 import ./breakdown { Breakdown }
-import ./certificate { Certificate }
+import ./certificate { CertificatePaper }
 import ./evidence { Evidence }
 import ./ledger { Ledger }
 import ./timesheet { Timesheet }
 
-pub view Report(entry: Entry, turned_away: Obstacle?) {
-  live outcome = entry.outcome()
-  live rounds = entry.rounds()
-  live offers_overtime = @outcome is :verdict(_) and archive.obstacle_to_overtime(entry.id) is none
+pub view Report(certificate: Certificate, turned_away: Obstacle?) {
+  live outcome = certificate.outcome()
+  live rounds = certificate.rounds()
+  live offers_overtime =
+    @outcome is :verdict(_) and archive.obstacle_to_overtime(certificate.id) is none
   live urges_overtime =
     @offers_overtime and @outcome is :verdict(found) and findings.could_be_chance(found.reading)
 
@@ -24,10 +26,10 @@ pub view Report(entry: Entry, turned_away: Obstacle?) {
         "The certificate that you were working on {obstacle.words}, so this round is a new inspection."
       </p>
     }
-    <Certificate entry={entry} outcome={@outcome}/>
+    <CertificatePaper certificate={certificate} outcome={@outcome}/>
     <div class="actions">
       if @offers_overtime {
-        <button class.primary={@urges_overtime} on.click={office.begin_overtime(entry.id)}>
+        <button class.primary={@urges_overtime} on.click={office.begin_overtime(certificate.id)}>
           "Work overtime"
         </button>
       }
