@@ -17,6 +17,10 @@ pub const groups: List<Group> = Rule.all.flat_map(rule => {
   ])
 })
 
+pub fn group_of(filing: Filing) -> Group {
+  Group { rule: filing.trial.rule, wording: filing.trial.wording(), transition: filing.transition }
+}
+
 pub fn Group.has(self, filing: Filing) -> Bool {
   filing.trial.is_kind(@rule, @wording) and filing.transition == @transition
 }
